@@ -7,6 +7,12 @@
 const bits_per_level = 64
 const base: i128 = 1 << bits_per_level
 
+// Scaling can reach any power of two that an Int can name, and is refused beyond that.
+const scale_limit = 1 << 57
+type Shift = Int where -scale_limit <= it <= scale_limit
+
+// A sum or a midpoint needs no refusal, because it takes 64 of them in a row to spread by a level,
+// and so more than 2^64 to use up the room between the two limits.
 const level_limit = 1 << 62
 type Level = Int where -level_limit <= it <= level_limit
 
@@ -21,6 +27,15 @@ pub type Coordinate { pub readonly pieces: List<Piece> }
 
 Coordinate is Equal
 
+// A result would have needed a power of two whose exponent doesn't fit in an Int.
+pub data OutOfRange {}
+
+OutOfRange is Shown {
+  fn text(self) -> Text {
+    "the scale is out of range, since its exponent doesn't fit in 64 bits"
+  }
+}
+
 pub fn Coordinate.zero() -> Coordinate { Coordinate { pieces: [] } }
 
 pub fn Coordinate.from_int(whole: Int) -> Coordinate {
@@ -31,21 +46,70 @@ pub fn Coordinate.from_int(whole: Int) -> Coordinate {
 pub fn Coordinate.is_zero(self) -> Bool { @pieces.is_empty() }
 
 pub fn Coordinate.plus(self, offset: Coordinate) -> Coordinate {
-  Coordinate { pieces: combined(@pieces, offset.pieces, 1) }
+  Coordinate { pieces: combined(@pieces, offset.pieces, 1, 0) }
 }
 
 pub fn Coordinate.minus(self, offset: Coordinate) -> Coordinate {
-  Coordinate { pieces: combined(@pieces, offset.pieces, -1) }
+  Coordinate { pieces: combined(@pieces, offset.pieces, -1, 0) }
 }
 
 pub fn Coordinate.negated(self) -> Coordinate { Coordinate.zero().minus(self) }
 
-// Returns a + b * factor. It visits only the levels that have a piece or a carry.
-fn combined(a: [Piece], b: [Piece], factor: Factor) -> List<Piece> {
+pub fn Coordinate.midpoint(self, other: Coordinate) -> Coordinate { @plus(other).shifted(-1) }
+
+// Returns self * 2^power.
+pub fn Coordinate.scaled(self, power: Int) -> Coordinate fails OutOfRange {
+  product = @shifted(power)
+  if not product.is_within(scale_limit) { fail OutOfRange {} }
+  product
+}
+
+// Like `scaled`, but with no limit. It's for results that aren't kept, or that move by one bit.
+internal fn Coordinate.shifted(self, power: Int) -> Coordinate {
+  factor = i128(1) << power.floor_mod(bits_per_level)
+  Coordinate { pieces: combined([], @pieces, factor, power.floor_div(bits_per_level)) }
+}
+
+fn Coordinate.is_within(self, limit: Int) -> Bool {
+  @pieces.all(piece => -limit <= piece.level <= limit)
+}
+
+// Returns -1, 0 or 1, as self is less than, equal to or greater than the other.
+pub fn Coordinate.compare(self, other: Coordinate) -> Int { compare_pieces(@pieces, other.pieces) }
+
+pub fn Coordinate.abs(self) -> Coordinate {
+  if compare_pieces(@pieces, []) < 0 { @negated() } else { self }
+}
+
+// The coarsest level on which two numbers differ decides, since all the finer ones together can't
+// make up one unit of it.
+internal fn compare_pieces(a: [Piece], b: [Piece]) -> Int {
+  var i = a.size, j = b.size
+  while i > 0 and j > 0 and a[i - 1] == b[j - 1] {
+    i -= 1
+    j -= 1
+  }
+
+  level = max(top_level(a[..i]), top_level(b[..j]))
+  Int((i128(top_digit(a[..i], level)) - top_digit(b[..j], level)).sign())
+}
+
+// Returns the level of the coarsest piece, or a number below every level if there are no pieces.
+internal fn top_level(pieces: [Piece]) -> Int {
+  if pieces.last() is some(top) { top.level } else { Int.min_value() }
+}
+
+// Returns the digit on a level that no piece is above.
+internal fn top_digit(pieces: [Piece], level: Int) -> Int {
+  if pieces.last() is some(top) and top.level == level { top.digit } else { 0 }
+}
+
+// Returns a + b * factor * base^shift. It visits only the levels that have a piece or a carry.
+fn combined(a: [Piece], b: [Piece], factor: Factor, shift: Shift) -> List<Piece> {
   var out = List<Piece>(), i = 0, j = 0, level = 0, carry: i128 = 0
   while i < a.size or j < b.size or carry != 0 {
     next_a = if i < a.size { a[i].level } else { Int.max_value() }
-    next_b = if j < b.size { b[j].level } else { Int.max_value() }
+    next_b = if j < b.size { b[j].level + shift } else { Int.max_value() }
     if carry == 0 { level = min(next_a, next_b) }
 
     var total = carry
@@ -61,7 +125,8 @@ fn combined(a: [Piece], b: [Piece], factor: Factor) -> List<Piece> {
 
     carry = (total + base / 2) >> bits_per_level
     digit = Int(total - carry * base)
-    if digit != 0 { out.push(Piece { level, digit }) }
+    place = Level.of(level) else panic("no run is long enough to reach level_limit")
+    if digit != 0 { out.push(Piece { level: place, digit }) }
     level += 1
   }
 

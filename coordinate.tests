@@ -1,4 +1,4 @@
-import ./model { Digit, exact, value_of }
+import ./model { Digit, NearPower, exact, times_power, value_of }
 
 // There are few levels, so that pieces often meet.
 type NearLevel = Int where -4 <= it <= 4
@@ -51,4 +51,47 @@ test "a carry runs through full digits and stops in a gap" {
   full = of_pieces([(0, Int.max_value()), (1, Int.max_value()), (9, 5)])
   expect full.plus(Coordinate.from_int(1))
     == of_pieces([(0, Int.min_value()), (1, Int.min_value()), (2, 1), (9, 5)])
+}
+
+test "scaling agrees with big integers, and can be undone" (a: Digits, power: NearPower) {
+  x = built(a)
+  expect value_of(x.scaled(power)) == times_power(value_of(x), power)
+  expect x.scaled(power).scaled(-power) == x
+}
+
+test "a midpoint is half of the sum" (a: Digits, b: Digits) {
+  (x, y) = (built(a), built(b))
+  expect value_of(x.midpoint(y)) == times_power(value_of(x).add(value_of(y)), -1)
+}
+
+test "order and size agree with big integers" (a: Digits, b: Digits, shared: Digits) {
+  (x, y) = (built(a + shared.first_items(8 - a.size)), built(b + shared.first_items(8 - b.size)))
+  expect x.compare(y) == value_of(x).compare(value_of(y))
+  expect (x == y) == (value_of(x) == value_of(y))
+  expect value_of(x.abs()) == value_of(x).abs()
+}
+
+test "halving a gap ten thousand times, far from the origin, never closes it" {
+  low = Coordinate.from_int(3).scaled(1_000_000_000)
+  var high = low.plus(Coordinate.from_int(1))
+  for _ in 0..10_000 {
+    middle = low.midpoint(high)
+    expect low.compare(middle) < 0 and middle.compare(high) < 0
+    expect middle.pieces.size <= 3
+    high = middle
+  }
+
+  expect high.minus(low) == Coordinate.from_int(1).scaled(-10_000)
+}
+
+test "scaling reaches every exponent that is an Int, and is refused beyond them" {
+  power = each(Int.min_value(), Int.max_value())
+  edge = Coordinate.from_int(1).scaled(power)
+  expect edge.scaled(128 * power.sign()) fails OutOfRange {}
+  expect edge.scaled(power) fails OutOfRange {}
+  expect Coordinate.zero().scaled(power).scaled(power).is_zero()
+
+  // Sums and midpoints still work there.
+  half = edge.midpoint(Coordinate.zero())
+  expect half.plus(half) == edge
 }

@@ -7,3 +7,4 @@ import ./coordinate
 
 pub type Coordinate = coordinate.Coordinate
 pub type Piece = coordinate.Piece
+pub type OutOfRange = coordinate.OutOfRange

@@ -25,3 +25,13 @@ pub fn Digit.value(self) -> Int {
     :other(n) => n
   }
 }
+
+pub type NearPower = Int where -300 <= it <= 300
+
+// Returns value * 2^power.
+pub fn times_power(value: Integer, power: Int) -> Integer {
+  if power >= 0 { return value.shl(power) }
+  quotient = value.shr(-power)
+  if quotient.shl(-power) != value { panic("the model isn't deep enough for this test") }
+  quotient
+}
