@@ -3,9 +3,10 @@
 // A digit is any Int, so it may be negative. That keeps a number such as 2^1000 - 1 down to two
 // pieces, where unsigned digits would fill the gap with ones. There are still just 2^64 digits to
 // choose from, so there is just one way to write each number.
+import ./rounding { rounded_difference }
 
-const bits_per_level = 64
-const base: i128 = 1 << bits_per_level
+internal const bits_per_level = 64
+internal const base: i128 = 1 << bits_per_level
 
 // Scaling can reach any power of two that an Int can name, and is refused beyond that.
 const scale_limit = 1 << 57
@@ -36,11 +37,31 @@ OutOfRange is Shown {
   }
 }
 
+// A float was infinite or NaN.
+pub data NotFinite {}
+
+NotFinite is Shown {
+  fn text(self) -> Text { "a coordinate has to be a finite number" }
+}
+
 pub fn Coordinate.zero() -> Coordinate { Coordinate { pieces: [] } }
 
 pub fn Coordinate.from_int(whole: Int) -> Coordinate {
   if whole == 0 { return Coordinate.zero() }
   Coordinate { pieces: [Piece { level: 0, digit: whole }] }
+}
+
+// Takes the float's exact value, so 0.1 is the F64 nearest to a tenth, and -0.0 is zero.
+pub fn Coordinate.from_float(x: F64) -> Coordinate fails NotFinite {
+  if not x.is_finite() { fail NotFinite {} }
+  (fraction, exponent) = x.frexp()
+  whole = fraction.ldexp(53).to_int() else panic("a finite F64 has 53 significant bits")
+  Coordinate.from_int(whole).shifted(exponent - 53)
+}
+
+// Returns the nearest F64, or none if the coordinate is too large for one. To draw, use a Frame.
+pub fn Coordinate.to_float(self) -> F64? {
+  rounded_difference<F64>(self, Coordinate.zero(), 0)?.value
 }
 
 pub fn Coordinate.is_zero(self) -> Bool { @pieces.is_empty() }

@@ -1,21 +1,7 @@
-import ./model { Digit, NearPower, exact, times_power, value_of }
-
-// There are few levels, so that pieces often meet.
-type NearLevel = Int where -4 <= it <= 4
-type Digits = List<(NearLevel, Digit)> where it.size <= 8
+import ./model { Digits, NearPower, built, exact, exact_float, times_power, value_of }
 
 fn of_pieces(pieces: [(Int, Int)]) -> Coordinate {
   Coordinate { pieces: pieces.map(((level, digit)) => Piece { level, digit }) }
-}
-
-// Builds a Coordinate without using any of its arithmetic.
-fn built(digits: Digits) -> Coordinate {
-  by_level = Map.of(digits, ((level, digit)) => (Int(level), digit.value()))
-  of_pieces(
-    by_level
-      .filter_map((level, digit) => if digit == 0 { none } else { some((level, digit)) })
-      .sorted()
-  )
 }
 
 test "sums and differences agree with big integers" (a: Digits, b: Digits) {
@@ -94,4 +80,27 @@ test "scaling reaches every exponent that is an Int, and is refused beyond them"
   // Sums and midpoints still work there.
   half = edge.midpoint(Coordinate.zero())
   expect half.plus(half) == edge
+}
+
+test "a finite float keeps its exact value, and comes back" (bits: u64) {
+  x = F64.from_bits(bits)
+  if not x.is_finite() { return }
+  expect value_of(Coordinate.from_float(x)) == exact_float(x)
+  expect Coordinate.from_float(x).to_float() == x
+}
+
+test "the extreme floats come back" {
+  x = each(0.0, 5e-324, F64.smallest_normal(), 0.1, 0.5, F64.max_value()) * each(1.0, -1.0)
+  expect value_of(Coordinate.from_float(x)) == exact_float(x)
+  expect Coordinate.from_float(x).to_float() == x
+}
+
+test "infinities and NaN are refused" {
+  expect Coordinate.from_float(each(F64.infinity(), -F64.infinity(), F64.nan())) fails NotFinite {}
+}
+
+test "the tests' coordinates have just the digits that were drawn" (digits: Digits) {
+  by_level = Map.of(digits, ((level, digit)) => (Int(level), digit.value()))
+  drawn = by_level.map((level, digit) => (level, digit)).filter(((_, digit)) => digit != 0)
+  expect built(digits) == of_pieces(drawn.sorted())
 }

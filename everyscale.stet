@@ -8,3 +8,4 @@ import ./coordinate
 pub type Coordinate = coordinate.Coordinate
 pub type Piece = coordinate.Piece
 pub type OutOfRange = coordinate.OutOfRange
+pub type NotFinite = coordinate.NotFinite

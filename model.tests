@@ -35,3 +35,30 @@ pub fn times_power(value: Integer, power: Int) -> Integer {
   if quotient.shl(-power) != value { panic("the model isn't deep enough for this test") }
   quotient
 }
+
+// There are few levels, so that pieces often meet.
+pub type NearLevel = Int where -4 <= it <= 4
+pub type Digits = List<(NearLevel, Digit)> where it.size <= 8
+
+// Returns the coordinate that has these digits. A later one replaces an earlier one on its level.
+pub fn built(digits: Digits) -> Coordinate {
+  var total = Coordinate.zero()
+  for level, digit in Map.of(digits, ((level, digit)) => (Int(level), digit.value())) {
+    total = total.plus(Coordinate.from_int(digit).shifted(64 * level))
+  }
+
+  total
+}
+
+// Reads a finite float's value from its bits.
+pub fn exact_float(x: F64) -> Integer {
+  exponent = Int((x.bits() >> 52) & 0x7ff)
+  fraction = Int(x.bits() & 0xf_ffff_ffff_ffff)
+  size = if exponent == 0 {
+    exact(fraction, -1074)
+  } else {
+    exact(fraction + (1 << 52), exponent - 1075)
+  }
+
+  if x < 0.0 { size.neg() } else { size }
+}

@@ -1,0 +1,78 @@
+import big { Integer }
+import ./model { Digits, NearPower, built, exact, exact_float, times_power, value_of }
+
+// Checks a float against its two neighbors, which needs no second way of rounding.
+fn expect_nearest(truth: Integer, value: F64, neighbors: [F64], is_even: Bool, error: F64) {
+  miss = truth.sub(exact_float(value)).abs()
+  expect miss.compare(exact_float(error)) <= 0
+  expect (error == 0.0) == miss.is_zero()
+  for neighbor in neighbors.filter(x => x.is_finite()) {
+    order = miss.compare(truth.sub(exact_float(neighbor)).abs())
+    expect order < 0 or (order == 0 and is_even)
+    expect error <= (neighbor - value).abs()
+  }
+}
+
+fn expect_rounded(a: Coordinate, b: Coordinate, zoom: Int) {
+  truth = times_power(value_of(a).sub(value_of(b)), zoom)
+
+  double = rounded_difference<F64>(a, b, zoom)
+  expect (double is none) == (truth.abs().compare(exact((1 << 54) - 1, 970)) >= 0)
+  if double is some(Rounded { value, error }) {
+    neighbors = [value.nextafter(F64.infinity()), value.nextafter(-F64.infinity())]
+    expect_nearest(truth, value, neighbors, value.bits() % 2 == 0, error)
+  }
+
+  single = rounded_difference<F32>(a, b, zoom)
+  expect (single is none) == (truth.abs().compare(exact((1 << 25) - 1, 103)) >= 0)
+  if single is some(Rounded { value, error }) {
+    neighbors = [F64(value.nextafter(F32.infinity())), F64(value.nextafter(-F32.infinity()))]
+    expect_nearest(truth, value, neighbors, value.bits() % 2 == 0, error)
+  }
+}
+
+test "a difference rounds to the nearest float" (a: Digits, b: Digits, zoom: NearPower) {
+  expect_rounded(built(a), built(b), zoom)
+  expect_rounded(built(a), built(b), 4 * zoom)
+}
+
+test "so does a small difference of large numbers" (a: Digits, gap: Digits, zoom: NearPower) {
+  expect_rounded(built(a).plus(built(gap).shifted(-200)), built(a), zoom + 200)
+}
+
+test "a piece far below the last bit breaks a tie, and nothing else moves one" {
+  // Each of these is halfway between two floats of one type or the other.
+  tie = Coordinate.from_int(each((1 << 24) + 1, (1 << 24) + 3, (1 << 53) + 1, -(1 << 53) - 3))
+  nudge = Coordinate.from_int(each(-1, 0, 1)).shifted(-3000)
+  for power in 0..64 { expect_rounded(tie.shifted(power), nudge, -power) }
+}
+
+test "rounding is right where floats turn subnormal, vanish and overflow" {
+  whole = each(1, 3, -5, (1 << 25) - 1, (1 << 54) - 1)
+  nudge = Coordinate.from_int(each(-1, 0, 1)).shifted(-500)
+  for top in [-1074, -1022, -149, -126, 128, 1024] {
+    for step in -2..=2 {
+      expect_rounded(Coordinate.from_int(whole), nudge, top + step - whole.abs().bit_width())
+    }
+  }
+}
+
+test "two numbers that are neighbors but differ in every digit" {
+  var below = Coordinate.zero()
+  for level in 0..20 {
+    below = below.plus(Coordinate.from_int(Int.max_value()).shifted(64 * level))
+  }
+
+  above = below.plus(Coordinate.from_int(1))
+  expect rounded_difference<F32>(above, below, 0) == Rounded { value: F32(1), error: 0.0 }
+}
+
+test "extreme zooms and levels don't overflow" {
+  one = Coordinate.from_int(1)
+  huge = one.scaled(Int.max_value())
+  tiny = one.scaled(Int.min_value())
+  expect rounded_difference<F64>(huge, one, Int.min_value())?.value == 0.5
+  expect rounded_difference<F64>(huge, one, Int.max_value()) is none
+  expect rounded_difference<F64>(tiny, Coordinate.zero(), Int.min_value())
+    == Rounded { value: 0.0, error: 5e-324 }
+}
