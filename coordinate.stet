@@ -3,6 +3,7 @@
 // A digit is any Int, so it may be negative. That keeps a number such as 2^1000 - 1 down to two
 // pieces, where unsigned digits would fill the gap with ones. There are still just 2^64 digits to
 // choose from, so there is just one way to write each number.
+import ./notation
 import ./rounding { rounded_difference }
 
 internal const bits_per_level = 64
@@ -10,12 +11,15 @@ internal const base: i128 = 1 << bits_per_level
 
 // Scaling can reach any power of two that an Int can name, and is refused beyond that.
 const scale_limit = 1 << 57
-type Shift = Int where -scale_limit <= it <= scale_limit
 
 // A sum or a midpoint needs no refusal, because it takes 64 of them in a row to spread by a level,
 // and so more than 2^64 to use up the room between the two limits.
 const level_limit = 1 << 62
 type Level = Int where -level_limit <= it <= level_limit
+
+// How far one step can move a piece, in levels and in bits.
+type Shift = Int where -(1 << 60) <= it <= 1 << 60
+internal type Power = i128 where -(1 << 66) <= it <= 1 << 66
 
 // What `combined` can multiply a digit by without overflow.
 type Factor = i128 where -1 <= it <= 1 << 63
@@ -27,6 +31,13 @@ pub data Piece { level: Level, digit: Int } where digit != 0
 pub type Coordinate { pub readonly pieces: List<Piece> }
 
 Coordinate is Equal
+
+// Equal coordinates have the same text, and every format saves a coordinate as its text.
+pub Coordinate is Shown, FromText {
+  misfit = "must be a sum such as 3*2^500 - 7 + 2^-90"
+  fn text(self) -> Text { notation.written(@pieces) }
+  fn read(text: Str) -> Coordinate? { Coordinate.parse(text) }
+}
 
 // A result would have needed a power of two whose exponent doesn't fit in an Int.
 pub data OutOfRange {}
@@ -59,6 +70,9 @@ pub fn Coordinate.from_float(x: F64) -> Coordinate fails NotFinite {
   Coordinate.from_int(whole).shifted(exponent - 53)
 }
 
+// Reads a sum such as "3*2^500 - 7 + 2^-90", with spaces around each + and -.
+pub fn Coordinate.parse(text: Str) -> Coordinate? { notation.parsed(text) }
+
 // Returns the nearest F64, or none if the coordinate is too large for one. To draw, use a Frame.
 pub fn Coordinate.to_float(self) -> F64? {
   rounded_difference<F64>(self, Coordinate.zero(), 0)?.value
@@ -86,9 +100,9 @@ pub fn Coordinate.scaled(self, power: Int) -> Coordinate fails OutOfRange {
 }
 
 // Like `scaled`, but with no limit. It's for results that aren't kept, or that move by one bit.
-internal fn Coordinate.shifted(self, power: Int) -> Coordinate {
-  factor = i128(1) << power.floor_mod(bits_per_level)
-  Coordinate { pieces: combined([], @pieces, factor, power.floor_div(bits_per_level)) }
+internal fn Coordinate.shifted(self, power: Power) -> Coordinate {
+  factor = i128(1) << Int(power.floor_mod(bits_per_level))
+  Coordinate { pieces: combined([], @pieces, factor, Int(power.floor_div(bits_per_level))) }
 }
 
 fn Coordinate.is_within(self, limit: Int) -> Bool {

@@ -1,0 +1,46 @@
+import json
+import ./model { Digits, built, exact, value_of }
+
+fn rewritten(text: Str) -> Text? { Coordinate.parse(text).map(found => "{found}") }
+
+test rewritten {
+  "0"                          => "0"
+  "-12"                        => "-12"
+  "3*2^500 - 7 + 2^-90"        => "3*2^500 - 7 + 2^-90"
+  " 2^-90  + 6*2^499 - 3 - 4 " => "3*2^500 - 7 + 2^-90"
+  "2^10"                       => "1024"
+  "-2^63"                      => "-2^63"
+  "3*2^-1"                     => "2 - 2^-1"
+  "2^9000 - 2^9000"            => "0"
+}
+
+test "what isn't a sum is refused" {
+  text = each("", "-", "1 +", "1 2", "1 * 2", "--1", "1 + -1", "1.5", "2^", "3*2^x", "*2^3", "3^2")
+  expect Coordinate.parse(text) is none
+}
+
+test "a term that's too large is refused" {
+  expect Coordinate.parse(each("9223372036854775808", "2^99999999999999999999")) is none
+}
+
+test "a sum is read as its value" {
+  found = Coordinate.parse("-3*2^70 + 5 - 2^-2") else panic("it is a sum")
+  expect value_of(found) == exact(-3, 70).add(exact(5)).sub(exact(1, -2))
+}
+
+test "a coordinate is read back from its text, at any scale" (digits: Digits, power: Int) {
+  x = built(digits).shifted(power)
+  expect Coordinate.parse("{x}") == x
+}
+
+test "a midpoint beyond the limit on scaling is read back" {
+  x = Coordinate.from_int(1).scaled(Int.min_value()).midpoint(Coordinate.zero())
+  expect "{x}" == "2^-9223372036854775808 - 2^-9223372036854775809"
+  expect Coordinate.parse("{x}") == x
+}
+
+test "JSON holds a coordinate as its text, and reads it into the one stored form" {
+  x = Coordinate.from_int(1).scaled(100).minus(Coordinate.from_int(1))
+  expect json.encode(x) == `"2^100 - 1"`
+  expect json.decode<Coordinate>(`"2^99 - 1 + 2^99"`) == x
+}
