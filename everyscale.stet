@@ -4,8 +4,11 @@
 pub module
 
 import ./coordinate
+import ./position
 
 pub type Coordinate = coordinate.Coordinate
 pub type Piece = coordinate.Piece
-pub type OutOfRange = coordinate.OutOfRange
+pub type Position<n> = position.Position<n>
+
 pub type NotFinite = coordinate.NotFinite
+pub type OutOfRange = coordinate.OutOfRange

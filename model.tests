@@ -1,6 +1,7 @@
 // A slow, plain model of exact numbers for the tests to compare with, and ways to draw them.
 import big { Integer }
 import ./coordinate { Coordinate }
+import ./position { Position }
 
 // The model counts units of 2^-depth, which is finer than anything that the tests compare with it.
 const depth = 6400
@@ -61,4 +62,8 @@ pub fn exact_float(x: F64) -> Integer {
   }
 
   if x < 0.0 { size.neg() } else { size }
+}
+
+pub fn built_point(digits: (Digits, Digits)) -> Position<2> {
+  Position { axes: [built(digits.0), built(digits.1)] }
 }
