@@ -1,0 +1,70 @@
+import big { Integer }
+import ./model { Digits, NearPower, built_point, times_power, value_of }
+
+type Move = pan((Digits, Digits)) | zoom(NearPower, (Digits, Digits))
+type Moves = List<Move> where it.size <= 6
+
+fn Move.transform(self) -> Transform<2> {
+  match self {
+    :pan(offset) => Transform.panning(built_point(offset))
+    :zoom(power, about) => Transform.zooming(power, built_point(about))
+  }
+}
+
+// What a move does to one axis of a point, in big integers.
+fn Move.moved(self, x: Integer, axis: Int) -> Integer {
+  match self {
+    :pan(offset) => x.add(value_of(built_point(offset).axes[axis]))
+    :zoom(power, about) => {
+      fixed = value_of(built_point(about).axes[axis])
+      fixed.add(times_power(x.sub(fixed), power))
+    }
+  }
+}
+
+fn composed(moves: [Move]) -> Transform<2> {
+  var total = Transform<2>.identity()
+  for move in moves { total = total.then(move.transform()) }
+  total
+}
+
+test "a composed transform does what its moves do in turn" (moves: Moves, start: (Digits, Digits)) {
+  point = built_point(start)
+  image = composed(moves).apply(point)
+  for axis in 0..2 {
+    var x = value_of(point.axes[axis])
+    for move in moves { x = move.moved(x, axis) }
+    expect value_of(image.axes[axis]) == x
+  }
+}
+
+test "a transform is undone exactly" (moves: Moves, start: (Digits, Digits)) {
+  (camera, point) = (composed(moves), built_point(start))
+  expect camera.unapply(camera.apply(point)) == point
+  expect camera.inverse().apply(camera.apply(point)) == point
+  expect camera.then(camera.inverse()) == Transform.identity()
+}
+
+test "how moves are grouped doesn't change the stored form" (first: Moves, second: Moves) {
+  expect composed(first).then(composed(second)) == composed(first + second)
+}
+
+test "a pan at the bottom of a deep zoom is still there at the top" {
+  pointer = Position.from_ints([300, -200])
+  nudge = Transform.panning(Position.from_ints([1, 0]))
+  dive = Transform.zooming(1_000_000_000_000, pointer)
+  camera = dive.then(nudge).then(dive.inverse())
+  expect camera == Transform.panning(Position.from_ints([1, 0]).scaled(-1_000_000_000_000))
+}
+
+test "a zoom whose exponent leaves an Int is refused" {
+  deepest = Transform.zooming(Int.max_value(), Position<2>.origin())
+  expect deepest.then(deepest) fails OutOfRange {}
+  expect deepest.then(deepest.inverse()) == Transform.identity()
+  expect Transform.zooming(Int.min_value(), Position<2>.origin()) fails OutOfRange {}
+}
+
+test "a camera is saved and read back" (moves: Moves) {
+  camera = composed(moves)
+  expect json.decode<Transform<2>>(json.encode(camera)) == camera
+}
