@@ -1,0 +1,94 @@
+// Turns the positions near a camera into ordinary floats.
+import arrays
+import ./coordinate { Coordinate, NotFinite, OutOfRange }
+import ./position { Position }
+import ./rounding { Precision, rounded_difference }
+import ./transform { Transform }
+
+// These are in the screen's units, such as pixels.
+pub type Radius = F64 where it.is_finite() and it >= 0.0
+pub type Tolerance = F64 where it.is_finite() and it > 0.0
+
+// The points that the camera takes to within `radius` of the middle of the screen, on every axis.
+pub data View<n> { camera: Transform<n>, radius: Radius }
+
+// A frame's floats are screen coordinates for the camera that it was last centered on. They stay
+// good while the real camera moves, so they can be kept in a vertex buffer until it's recentered.
+pub type Frame<n, F: Precision> {
+  pub readonly camera: Transform<n>,
+  pub readonly tolerance: Tolerance,
+}
+
+// A position in a frame. On each axis, the truth is at most `error` away from `at`.
+pub data Local<n, F: Precision> { at: [F; n], error: F64 }
+
+// Even a frame that's centered on the view would be too coarse for it.
+pub data TooCoarse { radius: F64, tolerance: F64 }
+
+TooCoarse is Shown {
+  fn text(self) -> Text {
+    "these floats can't cover a view of radius {@radius} with a tolerance of {@tolerance}"
+  }
+}
+
+// Returns a frame that's centered on the view.
+pub fn Frame.new<n, F: Precision>(view: View<n>, tolerance: Tolerance) -> Frame<n, F>
+    fails TooCoarse {
+  frame = Frame<n, F> { camera: view.camera, tolerance }
+  if frame.needs_recentering(view) { fail TooCoarse { radius: view.radius, tolerance } }
+  frame
+}
+
+// Centers the frame on the view. Any floats that it gave before then have to be worked out again.
+pub fn Frame.recenter<n, F: Precision>(edit self, view: View<n>) fails TooCoarse {
+  self = Frame<n, F>.new(view, @tolerance)
+}
+
+// Returns the floats nearest to a position, or none if it's too far away for them, which can't
+// happen within a view that needs no recentering.
+pub fn Frame.local<n, F: Precision>(self, position: Position<n>) -> Local<n, F>? {
+  var local = Local<n, F> { at: [F.from_exact(0.0); n], error: 0.0 }
+  for i in 0..n {
+    rounded = try rounded_difference<F>(position.axes[i], @camera.center.axes[i], @camera.zoom)
+    local.at[i] = rounded.value
+    local.error = max(local.error, rounded.error)
+  }
+
+  local
+}
+
+// Returns the exact position that some of this frame's floats stand for.
+pub fn Frame.position<n, F: Precision>(self, at: [F; n]) -> Position<n>
+    fails NotFinite | OutOfRange {
+  @camera.unapply(Position.from_floats(arrays.map(at, x => F64(x))))
+}
+
+// If this is false, then everywhere in the view the frame's floats are finite, and are no further
+// apart on the screen than the tolerance. Ask it before drawing each new view.
+pub fn Frame.needs_recentering<n, F: Precision>(self, view: View<n>) -> Bool {
+  reach = @reach(view.camera.zoom) else return true
+  radius = Coordinate.from_float(view.radius) catch _ { panic("a Radius is finite") }
+  room = Coordinate.from_int(1).shifted(reach).minus(radius)
+  for i in 0..n {
+    drift = view.camera.center.axes[i].minus(@camera.center.axes[i]).abs().shifted(view.camera.zoom)
+    if drift.compare(room) >= 0 { return true }
+  }
+
+  false
+}
+
+// On a screen with this zoom, the floats are good out to 2^reach from the frame's center. Returns
+// none if they're no good anywhere.
+fn Frame.reach<n, F: Precision>(self, zoom: Int) -> Int? {
+  range = F.exponent_range
+  zoomed_by = try zoom.checked_sub(@camera.zoom)
+  if not (-range <= zoomed_by <= range) { return none }
+
+  // Floats may be 2^spacing apart, which is at most half of the tolerance. The other half is for
+  // the rounding in drawing them.
+  spacing = @tolerance.frexp().1 - 2
+
+  // They mustn't underflow or overflow, in the frame's units or in the screen's.
+  if spacing < max(zoomed_by, 0) - range { return none }
+  min(spacing + F.significand_bits, min(zoomed_by, 0) + range)
+}

@@ -1,0 +1,160 @@
+import big { Integer }
+import ./model { Digits, NearPower, built_point, exact_float, times_power, value_of }
+
+// Where a camera puts a point on one axis of the screen, in big integers.
+fn on_screen(camera: Transform<2>, point: Position<2>, axis: Int) -> Integer {
+  times_power(value_of(point.axes[axis]).sub(value_of(camera.center.axes[axis])), camera.zoom)
+}
+
+fn at_most(a: Integer, b: Integer) -> Bool { a.compare(b) <= 0 }
+
+// The gap from a float to the next one outward, which is the wider of its two.
+fn gap_at<F: Precision>(x: F) -> F64 {
+  size = F64(x).abs()
+  if F.significand_bits == 24 {
+    F64(F32(size).nextafter(F32.infinity())) - size
+  } else {
+    size.nextafter(F64.infinity()) - size
+  }
+}
+
+// Moves a view by whole pixels times 2^power, and then zooms it about the middle of the screen.
+fn moved(view: View<2>, pixels: [Int; 2], power: Int, zoom: Int) -> View<2> {
+  pan = Transform.panning(Position.from_ints(pixels).scaled(power))
+  View { ..view, camera: view.camera.then(pan).then(Transform.zooming(zoom, Position.origin())) }
+}
+
+// The view's corners and middle, and a point near each whose digits go far below any float's.
+fn points_in(view: View<2>) -> List<Position<2>> {
+  var points = List<Position<2>>()
+  for (x, y) in [(1.0, 1.0), (1.0, -1.0), (-1.0, 1.0), (-1.0, -1.0), (0.0, 0.0), (0.3, -0.7)] {
+    image = Position.from_floats([x * view.radius, y * view.radius])
+    points.push(view.camera.unapply(image))
+    points.push(view.camera.unapply(image.minus(image.scaled(-21)).minus(image.scaled(-90))))
+  }
+
+  points
+}
+
+fn expect_within_error<F: Precision>(frame: Frame<2, F>, point: Position<2>) {
+  local = frame.local(point) else return
+  for axis in 0..2 {
+    miss = on_screen(frame.camera, point, axis).sub(exact_float(F64(local.at[axis]))).abs()
+    expect at_most(miss, exact_float(local.error))
+  }
+
+  expect frame.local(frame.position(local.at)) == Local { at: local.at, error: 0.0 }
+}
+
+test "floats are within their error bound" (
+  center: (Digits, Digits),
+  offset: (Digits, Digits),
+  zoom: NearPower,
+) {
+  view = View { camera: Transform { center: built_point(center), zoom }, radius: 1000.0 }
+  point = built_point(center).plus(built_point(offset))
+  expect_within_error(Frame<2, F32>.new(view, 0.01), point)
+  expect_within_error(Frame<2, F64>.new(view, 0.01), point)
+}
+
+// Returns whether the frame would draw the view without being recentered.
+fn check_fine_or_asks<F: Precision>(frame: Frame<2, F>, view: View<2>) -> Bool {
+  if frame.needs_recentering(view) { return false }
+
+  zoomed_by = view.camera.zoom - frame.camera.zoom
+  tolerance = exact_float(frame.tolerance)
+  for point in points_in(view) {
+    local = frame.local(point) else panic("a point in view has no floats")
+    expect at_most(times_power(exact_float(local.error), zoomed_by), tolerance)
+    for x in local.at {
+      expect at_most(times_power(exact_float(gap_at(x)), zoomed_by), tolerance)
+    }
+  }
+
+  true
+}
+
+type Pan = Int where -4000 <= it <= 4000
+type SmallPower = Int where -12 <= it <= 12
+type Move = pan(Pan, Pan, SmallPower) | zoom(SmallPower) | leap(NearPower)
+type Moves = List<Move> where it.size <= 10
+
+fn check_journey<F: Precision>(start: View<2>, tolerance: F64, moves: Moves) {
+  var view = start, frame = Frame<2, F>.new(start, tolerance)
+  for move in moves {
+    view = match move {
+      :pan(x, y, power) => moved(view, [x, y], power, 0)
+      :zoom(power) => moved(view, [0, 0], 0, power)
+      :leap(power) => moved(view, [0, 0], 0, power)
+    }
+
+    if not check_fine_or_asks(frame, view) {
+      frame.recenter(view)
+      expect check_fine_or_asks(frame, view)
+    }
+  }
+}
+
+test "a frame is fine enough all through a journey, or asks" (
+  center: (Digits, Digits),
+  moves: Moves,
+) {
+  start = View { camera: Transform { center: built_point(center), zoom: 0 }, radius: 960.0 }
+  check_journey<F32>(start, 0.01, moves)
+  check_journey<F64>(start, 1e-10, moves)
+}
+
+const home = View<2> { camera: Transform.identity(), radius: 1000.0 }
+
+test "a frame keeps going until the view's edge reaches its limit" {
+  // F32s under 2^20 are at most 1/16 apart, which is half of the tolerance.
+  frame = Frame<2, F32>.new(home, each(0.125, 0.24))
+  direction = each([1, 0], [-1, 0], [0, 1], [0, -1])
+  limit = (1 << 20) - 1000
+  expect check_fine_or_asks(frame, moved(home, arrays.map(direction, d => d * (limit - 1)), 0, 0))
+  expect frame.needs_recentering(moved(home, arrays.map(direction, d => d * limit), 0, 0))
+}
+
+test "zooming in away from the center uses up the tolerance" {
+  frame = Frame<2, F32>.new(home, 0.125)
+  expect check_fine_or_asks(frame, moved(home, [512, 0], 0, 10))
+  expect frame.needs_recentering(moved(home, [512, 0], 0, 11))
+}
+
+test "zooming at the center asks before the floats overflow or underflow" {
+  tolerance = each(0.001, 1.0, 1e30, F64.max_value())
+  view = View { ..home, radius: each(0.0, 1000.0) }
+  (single, double) = (Frame<2, F32>.new(view, tolerance), Frame<2, F64>.new(view, tolerance))
+  for zoom in -160..=160 by 4 {
+    fine = check_fine_or_asks(single, moved(view, [0, 0], 0, zoom))
+    expect fine or zoom.abs() > 100
+  }
+
+  for zoom in -1100..=1100 by 25 {
+    fine = check_fine_or_asks(double, moved(view, [0, 0], 0, zoom))
+    expect fine or zoom.abs() > 1000
+  }
+}
+
+test "a tolerance that no centering can meet is refused" {
+  expect Frame<2, F32>.new(home, 1e-5) fails TooCoarse { .. }
+  expect Frame<2, F32>.new(View { ..home, radius: 0.0 }, 1e-50) fails TooCoarse { .. }
+  expect Frame<2, F64>.new(home, 1e-5) succeeds
+
+  var frame = Frame<2, F32>.new(home, 0.01)
+  expect frame.recenter(View { ..moved(home, [5, 5], 0, 0), radius: 1e9 }) fails TooCoarse { .. }
+  expect frame.camera == home.camera
+}
+
+test "neighbors get their own floats at the ends of the range" {
+  zoom = each(Int.max_value(), -Int.max_value() + 200)
+  center = Position.from_ints([3, -5]).scaled(Int.max_value() - 100)
+  view = View { camera: Transform { center, zoom }, radius: 1000.0 }
+  frame = Frame<2, F32>.new(view, 0.01)
+  expect frame.local(view.camera.unapply(Position.from_ints([7, -1])))?.at == [F32(7), F32(-1)]
+  expect frame.needs_recentering(View { ..view, camera: Transform { center, zoom: -zoom } })
+}
+
+test "a position beyond the floats' range has none" {
+  expect Frame<2, F32>.new(home, 0.01).local(Position.from_ints([0, 1]).scaled(128)) is none
+}
