@@ -18,6 +18,7 @@ pub type Radius = frame.Radius
 pub type Tolerance = frame.Tolerance
 pub type Frame<n, F: rounding.Precision> = frame.Frame<n, F>
 pub type Local<n, F: rounding.Precision> = frame.Local<n, F>
+pub type Placement<n, F: rounding.Precision> = frame.Placement<n, F>
 
 pub type NotFinite = coordinate.NotFinite
 pub type OutOfRange = coordinate.OutOfRange

@@ -22,6 +22,15 @@ pub type Frame<n, F: Precision> {
 // A position in a frame. On each axis, the truth is at most `error` away from `at`.
 pub data Local<n, F: Precision> { at: [F; n], error: F64 }
 
+// How to draw a frame's floats in one view: `(at - center) * scale` is a point's place on the
+// screen. These are what a vertex shader needs.
+pub data Placement<n, F: Precision> { center: [F; n], scale: F }
+
+// For a point in the view, this is within the frame's tolerance of its true place.
+pub fn Placement.on_screen<n, F: Precision + Float>(self, at: [F; n]) -> [F; n] {
+  arrays.filled_by(i => (at[i] - @center[i]) * @scale)
+}
+
 // Even a frame that's centered on the view would be too coarse for it.
 pub data TooCoarse { radius: F64, tolerance: F64 }
 
@@ -75,6 +84,14 @@ pub fn Frame.needs_recentering<n, F: Precision>(self, view: View<n>) -> Bool {
   }
 
   false
+}
+
+// Returns none exactly when the frame needs recentering, so a stale frame can't be drawn.
+pub fn Frame.placement<n, F: Precision>(self, view: View<n>) -> Placement<n, F>? {
+  if @needs_recentering(view) { return none }
+
+  center = @local(view.camera.center) else panic("a view's center is within the frame's reach")
+  Placement { center: center.at, scale: F.from_exact(1.0.ldexp(view.camera.zoom - @camera.zoom)) }
 }
 
 // On a screen with this zoom, the floats are good out to 2^reach from the frame's center. Returns

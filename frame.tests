@@ -58,8 +58,9 @@ test "floats are within their error bound" (
 }
 
 // Returns whether the frame would draw the view without being recentered.
-fn check_fine_or_asks<F: Precision>(frame: Frame<2, F>, view: View<2>) -> Bool {
-  if frame.needs_recentering(view) { return false }
+fn check_fine_or_asks<F: Precision + Float>(frame: Frame<2, F>, view: View<2>) -> Bool {
+  expect (frame.placement(view) is none) == frame.needs_recentering(view)
+  placement = frame.placement(view) else return false
 
   zoomed_by = view.camera.zoom - frame.camera.zoom
   tolerance = exact_float(frame.tolerance)
@@ -79,7 +80,7 @@ type SmallPower = Int where -12 <= it <= 12
 type Move = pan(Pan, Pan, SmallPower) | zoom(SmallPower) | leap(NearPower)
 type Moves = List<Move> where it.size <= 10
 
-fn check_journey<F: Precision>(start: View<2>, tolerance: F64, moves: Moves) {
+fn check_journey<F: Precision + Float>(start: View<2>, tolerance: F64, moves: Moves) {
   var view = start, frame = Frame<2, F>.new(start, tolerance)
   for move in moves {
     view = match move {
@@ -157,4 +158,11 @@ test "neighbors get their own floats at the ends of the range" {
 
 test "a position beyond the floats' range has none" {
   expect Frame<2, F32>.new(home, 0.01).local(Position.from_ints([0, 1]).scaled(128)) is none
+}
+
+type Place = Int where -(1 << 30) <= it <= 1 << 30
+
+test "drawing is within the tolerance when that is as tight as it can be" (x: Place, y: Place) {
+  frame = Frame<2, F32>.new(View { ..home, radius: 1_000_000.0 }, 0.125)
+  expect check_fine_or_asks(frame, moved(View { ..home, radius: 1_000_000.0 }, [x, y], -15, 0))
 }
