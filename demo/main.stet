@@ -1,0 +1,45 @@
+// Two probes drift a millimeter apart, about 10^60 meters from home. A camera dives toward them
+// from a view of the whole universe, and draws them with F32s, as a GPU would.
+import everyscale { Frame, Position, Transform, View }
+
+// The screen reaches 1000 pixels from its middle, and nothing may be a hundredth of a pixel off.
+const radius = 1000.0
+const tolerance = 0.01
+
+// What would go in a vertex buffer. It only has to be made again when the frame is recentered.
+fn vertices(frame: Frame<2, F32>, points: [Position<2>]) -> List<[F32; 2]> {
+  points.filter_map(point => frame.local(point)?.at)
+}
+
+fn main() {
+  first = Position.from_floats([1e60, -3e59])
+  second = first.plus(Position.from_floats([0.001, 0.0]))
+  gap = second.minus(first).axes[0].to_float() else panic("a millimeter fits in an F64")
+  Console.print("As F64s, the probes are {(1e60 + 0.001) - 1e60} m apart.")
+  Console.print("As positions, they are {gap} m apart.")
+
+  // At first one pixel is 2^191 meters, and the camera is centered on home.
+  var view = View { camera: Transform { center: Position<2>.origin(), zoom: -191 }, radius }
+  var frame = Frame<2, F32>.new(view, tolerance)
+  var buffer = vertices(frame, [first, second]), recenterings = 0
+
+  for _ in 0..208 {
+    // Zoom in on the pointer, which stays on the first probe.
+    pointer = view.camera.apply(first)
+    view.camera = view.camera.then(Transform.zooming(1, about: pointer))
+
+    if frame.needs_recentering(view) {
+      frame.recenter(view)
+      buffer = vertices(frame, [first, second])
+      recenterings += 1
+    }
+
+    placement = frame.placement(view) else panic("the frame was just checked")
+    if view.camera.zoom >= 9 and view.camera.zoom % 4 == 1 {
+      pixels = buffer.map(at => placement.on_screen(at)[0].to_fixed(2))
+      Console.print("At zoom 2^{view.camera.zoom}, they are drawn at x = {pixels.join(" and ")}.")
+    }
+  }
+
+  Console.print("The frame was recentered {recenterings} times in 208 zooms.")
+}
