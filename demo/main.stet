@@ -14,6 +14,7 @@ fn vertices(frame: Frame<2, F32>, points: [Position<2>]) -> List<[F32; 2]> {
 fn main() {
   first = Position.from_floats([1e60, -3e59])
   second = first.plus(Position.from_floats([0.001, 0.0]))
+  probes = [first, second]
   gap = second.minus(first).axes[0].to_float() else panic("a millimeter fits in an F64")
   Console.print("As F64s, the probes are {(1e60 + 0.001) - 1e60} m apart.")
   Console.print("As positions, they are {gap} m apart.")
@@ -21,7 +22,7 @@ fn main() {
   // At first one pixel is 2^191 meters, and the camera is centered on home.
   var view = View { camera: Transform { center: Position<2>.origin(), zoom: -191 }, radius }
   var frame = Frame<2, F32>.new(view, tolerance)
-  var buffer = vertices(frame, [first, second]), recenterings = 0
+  var buffer = vertices(frame, probes), recenterings = 0
 
   for _ in 0..208 {
     // Zoom in on the pointer, which stays on the first probe.
@@ -30,7 +31,7 @@ fn main() {
 
     if frame.needs_recentering(view) {
       frame.recenter(view)
-      buffer = vertices(frame, [first, second])
+      buffer = vertices(frame, probes)
       recenterings += 1
     }
 
