@@ -3,6 +3,7 @@
 // A digit is any Int, so it may be negative. That keeps a number such as 2^1000 - 1 down to two
 // pieces, where unsigned digits would fill the gap with ones. There are still just 2^64 digits to
 // choose from, so there is just one way to write each number.
+import ./meaning { is_rising, total, two_to }
 import ./notation
 import ./rounding { rounded_difference }
 
@@ -29,6 +30,7 @@ pub data Piece { level: Level, digit: Int } where digit != 0
 
 // The pieces go from the finest to the coarsest, with at most one on each level. Zero has none.
 pub type Coordinate { pub readonly pieces: List<Piece> }
+  claim is_rising(@pieces)
 
 Coordinate is Equal
 
@@ -55,11 +57,23 @@ NotFinite is Shown {
   fn text(self) -> Text { "a coordinate has to be a finite number" }
 }
 
-pub fn Coordinate.zero() -> Coordinate { Coordinate { pieces: [] } }
+// For claims: the exact value, and that times 2^power, in the grains of meaning.stet.
+pub spec fn Coordinate.exact(self) -> Int { total(@pieces, 0) }
+pub spec fn Coordinate.exact_scaled(self, power: Int) -> Int { total(@pieces, power) }
+
+pub fn Coordinate.zero() -> Coordinate {
+  claim result.exact() == 0
+
+  Coordinate { pieces: [] }
+}
 
 pub fn Coordinate.from_int(whole: Int) -> Coordinate {
+  claim result.exact() == whole * two_to(0)
+
   if whole == 0 { return Coordinate.zero() }
-  Coordinate { pieces: [Piece { level: 0, digit: whole }] }
+  piece = Piece { level: 0, digit: whole }
+  prove total([piece], 0) == whole * two_to(0) by { unfold total([piece], 0) 2 }
+  Coordinate { pieces: [piece] }
 }
 
 // Takes the float's exact value, so 0.1 is the F64 nearest to a tenth, and -0.0 is zero.
@@ -81,19 +95,38 @@ pub fn Coordinate.to_float(self) -> F64? {
 pub fn Coordinate.is_zero(self) -> Bool { @pieces.is_empty() }
 
 pub fn Coordinate.plus(self, offset: Coordinate) -> Coordinate {
+  claim result.exact() == @exact() + offset.exact()
+  claim result.pieces.size <= 2 * (@pieces.size + offset.pieces.size)
+
   Coordinate { pieces: combined(@pieces, offset.pieces, 1, 0) }
 }
 
 pub fn Coordinate.minus(self, offset: Coordinate) -> Coordinate {
+  claim result.exact() == @exact() - offset.exact()
+  claim result.pieces.size <= 2 * (@pieces.size + offset.pieces.size)
+
   Coordinate { pieces: combined(@pieces, offset.pieces, -1, 0) }
 }
 
-pub fn Coordinate.negated(self) -> Coordinate { Coordinate.zero().minus(self) }
+pub fn Coordinate.negated(self) -> Coordinate {
+  claim result.exact() == -@exact()
 
-pub fn Coordinate.midpoint(self, other: Coordinate) -> Coordinate { @plus(other).shifted(-1) }
+  Coordinate.zero().minus(self)
+}
+
+pub fn Coordinate.midpoint(self, other: Coordinate) -> Coordinate {
+  claim 2 * result.exact() == @exact() + other.exact()
+
+  sum = @plus(other)
+  proof meaning.total_scales(sum.pieces, -1, 1)
+  sum.shifted(-1)
+}
 
 // Returns self * 2^power.
 pub fn Coordinate.scaled(self, power: Int) -> Coordinate fails OutOfRange {
+  claim if succeeds { result.exact() == @exact_scaled(power) }
+  claim if succeeds { result.pieces.size <= 2 * @pieces.size }
+
   product = @shifted(power)
   if not product.is_within(scale_limit) { fail OutOfRange {} }
   product
@@ -101,8 +134,14 @@ pub fn Coordinate.scaled(self, power: Int) -> Coordinate fails OutOfRange {
 
 // Like `scaled`, but with no limit. It's for results that aren't kept, or that move by one bit.
 internal fn Coordinate.shifted(self, power: Power) -> Coordinate {
-  factor = i128(1) << Int(power.floor_mod(bits_per_level))
-  Coordinate { pieces: combined([], @pieces, factor, Int(power.floor_div(bits_per_level))) }
+  claim result.exact() == @exact_scaled(power)
+  claim result.pieces.size <= 2 * @pieces.size
+
+  levels = Int(power.floor_div(bits_per_level))
+  bits = Int(power.floor_mod(bits_per_level))
+  proof meaning.total_scales(@pieces, 64 * levels, bits)
+  proof pow2_is_shift(bits)
+  Coordinate { pieces: combined([], @pieces, i128(1) << bits, levels) }
 }
 
 fn Coordinate.is_within(self, limit: Int) -> Bool {
@@ -110,22 +149,35 @@ fn Coordinate.is_within(self, limit: Int) -> Bool {
 }
 
 // Returns -1, 0 or 1, as self is less than, equal to or greater than the other.
-pub fn Coordinate.compare(self, other: Coordinate) -> Int { compare_pieces(@pieces, other.pieces) }
+pub fn Coordinate.compare(self, other: Coordinate) -> Int {
+  claim result == meaning.sign(@exact() - other.exact())
+
+  compare_pieces(@pieces, other.pieces)
+}
 
 pub fn Coordinate.abs(self) -> Coordinate {
+  claim result.exact() == max(@exact(), -@exact())
+
   if compare_pieces(@pieces, []) < 0 { @negated() } else { self }
 }
 
 // The coarsest level on which two numbers differ decides, since all the finer ones together can't
 // make up one unit of it.
 internal fn compare_pieces(a: [Piece], b: [Piece]) -> Int {
+  proved require is_rising(a), is_rising(b)
+  claim result == meaning.sign(total(a, 0) - total(b, 0))
+
   var i = a.size, j = b.size
   while i > 0 and j > 0 and a[i - 1] == b[j - 1] {
+    invariant total(a[..i], 0) - total(b[..j], 0) == total(a, 0) - total(b, 0)
+
     i -= 1
     j -= 1
   }
 
   level = max(top_level(a[..i]), top_level(b[..j]))
+  proof meaning.top_digit_decides(a[..i], b[..j], level)
+  proof meaning.top_digit_decides(b[..j], a[..i], level)
   Int((i128(top_digit(a[..i], level)) - top_digit(b[..j], level)).sign())
 }
 
@@ -141,26 +193,42 @@ internal fn top_digit(pieces: [Piece], level: Int) -> Int {
 
 // Returns a + b * factor * base^shift. It visits only the levels that have a piece or a carry.
 fn combined(a: [Piece], b: [Piece], factor: Factor, shift: Shift) -> List<Piece> {
-  var out = List<Piece>(), i = 0, j = 0, level = 0, carry: i128 = 0
+  proved require is_rising(a), is_rising(b)
+  claim is_rising(result) and result.size <= 2 * (a.size + b.size)
+  claim total(result, 0) == total(a, 0) + factor * total(b, 64 * shift)
+
+  var out = List<Piece>(), i = 0, j = 0, level = Int.min_value(), carry: i128 = 0
   while i < a.size or j < b.size or carry != 0 {
+    invariant 0 <= i <= a.size and 0 <= j <= b.size and -base / 2 <= carry <= base / 2
+    invariant i == a.size or level <= a[i].level
+    invariant j == b.size or level <= b[j].level + shift
+    invariant out.size + (if carry == 0 { 0 } else { 1 }) <= 2 * (i + j)
+    invariant is_rising(out) and every piece in out { piece.level < level }
+    invariant total(out, 0) + carry * two_to(64 * level)
+      == total(a[..i], 0) + factor * total(b[..j], 64 * shift)
+
     next_a = if i < a.size { a[i].level } else { Int.max_value() }
     next_b = if j < b.size { b[j].level + shift } else { Int.max_value() }
     if carry == 0 { level = min(next_a, next_b) }
+    place = Level.of(level) else panic("no run is long enough to reach level_limit")
 
-    var total = carry
-    if i < a.size and next_a == level {
-      total += a[i].digit
+    var sum = carry
+    if next_a == level {
+      sum += a[i].digit
       i += 1
     }
 
-    if j < b.size and next_b == level {
-      total += factor * b[j].digit
+    if next_b == level {
+      sum += factor * b[j].digit
       j += 1
     }
 
-    carry = (total + base / 2) >> bits_per_level
-    digit = Int(total - carry * base)
-    place = Level.of(level) else panic("no run is long enough to reach level_limit")
+    prove total(out, 0) + sum * two_to(64 * level)
+      == total(a[..i], 0) + factor * total(b[..j], 64 * shift)
+    proof meaning.next_level(64 * level)
+
+    carry = (sum + base / 2) >> bits_per_level
+    digit = Int(sum - carry * base)
     if digit != 0 { out.push(Piece { level: place, digit }) }
     level += 1
   }

@@ -3,6 +3,7 @@
 import ./coordinate {
   Coordinate, Piece, base, bits_per_level, compare_pieces, top_digit, top_level,
 }
+import ./meaning { is_rising }
 
 // A float type that coordinates can be rounded to.
 pub trait Precision: Plain + Number {
@@ -71,6 +72,8 @@ data Leading { amount: i128, level: Int, rest_sign: Int }
 
 // Subtracts from the coarsest level down, and stops as soon as it has enough bits for any float.
 fn leading_difference(a: [Piece], b: [Piece]) -> Leading {
+  proved require is_rising(a), is_rising(b)
+
   var i = a.size, j = b.size, amount: i128 = 0, level = 0
   while (i > 0 or j > 0) and -enough < amount < enough {
     level = if amount == 0 { max(top_level(a[..i]), top_level(b[..j])) } else { level - 1 }

@@ -1,0 +1,150 @@
+// What a list of pieces stands for, in the terms that the claims use. None of this is compiled.
+//
+// A proof has whole numbers of any size but no fractions, so it counts in grains of 2^-(2^70).
+// That's finer than any piece can be, even under any zoom, so every coordinate is a whole number of
+// them.
+import ./coordinate { Piece }
+
+// The number of grains in 2^exponent.
+pub spec fn two_to(exponent: Int) -> Int {
+  opaque
+
+  claim result > 0
+
+  pow2(exponent + (1 << 70))
+}
+
+// The number of grains in the pieces' sum, times 2^power.
+pub spec fn total(pieces: [Piece], power: Int) -> Int {
+  if pieces.size == 0 { return 0 }
+  top = pieces[pieces.size - 1]
+  total(pieces[..pieces.size - 1], power) + top.digit * two_to(64 * top.level + power)
+}
+
+pub spec fn is_rising(pieces: [Piece]) -> Bool {
+  every j in 0..pieces.size {
+    every i in 0..j { pieces[i].level < pieces[j].level }
+  }
+}
+
+pub spec fn sign(n: Int) -> Int {
+  if n > 0 { 1 } else if n < 0 { -1 } else { 0 }
+}
+
+pub proof fn exponents_add(exponent: Int, n: Int) {
+  require exponent >= -(1 << 70), n >= 0
+  claim two_to(exponent + n) == two_to(exponent) * pow2(n)
+
+  unfold two_to(exponent + n)
+  unfold two_to(exponent)
+  pow2_of_sum(exponent + (1 << 70), n)
+}
+
+pub proof fn next_level(exponent: Int) {
+  require exponent >= -(1 << 70)
+  claim two_to(exponent + 64) == two_to(exponent) * (1 << 64)
+
+  exponents_add(exponent, 64)
+  pow2_is_shift(64)
+}
+
+// The `power` of `total` really does multiply by a power of two.
+pub proof fn total_scales(pieces: [Piece], power: Int, n: Int) {
+  require power >= -(1 << 69), n >= 0
+  claim total(pieces, power + n) == total(pieces, power) * pow2(n)
+
+  if pieces.size > 0 {
+    total_scales(pieces[..pieces.size - 1], power, n)
+    exponents_add(64 * pieces[pieces.size - 1].level + power, n)
+  }
+}
+
+pub proof fn two_to_grows(low: Int, high: Int) {
+  require low <= high
+  claim two_to(low) <= two_to(high)
+
+  unfold two_to(low)
+  unfold two_to(high)
+  pow2_grows(low + (1 << 70), high + (1 << 70))
+}
+
+pub spec fn is_below(pieces: [Piece], level: Int) -> Bool {
+  every piece in pieces { piece.level < level }
+}
+
+// The pieces below a level come to about half a unit of it at most, either way. The two limits are
+// exactly one unit apart.
+pub proof fn tail_is_small(pieces: [Piece], level: Int) {
+  require is_rising(pieces), is_below(pieces, level)
+  claim ((1 << 64) - 1) * total(pieces, 0) > -(1 << 63) * two_to(64 * level)
+  claim ((1 << 64) - 1) * total(pieces, 0) < ((1 << 63) - 1) * two_to(64 * level)
+
+  if pieces.size > 0 {
+    top = pieces[pieces.size - 1]
+    unit = two_to(64 * top.level)
+    tail_is_small(pieces[..pieces.size - 1], top.level)
+    next_level(64 * top.level)
+    two_to_grows(64 * top.level + 64, 64 * level)
+    prove -(1 << 63) * unit <= top.digit * unit <= ((1 << 63) - 1) * unit
+  }
+}
+
+pub proof fn tails_are_close(a: [Piece], b: [Piece], level: Int) {
+  require is_rising(a), is_below(a, level), is_rising(b), is_below(b, level)
+  claim -two_to(64 * level) < total(a, 0) - total(b, 0) < two_to(64 * level)
+
+  tail_is_small(a, level)
+  tail_is_small(b, level)
+}
+
+// These split pieces that aren't above a level into the digit on it, and the rest.
+pub spec fn digit_on(pieces: [Piece], level: Int) -> Int {
+  if pieces.size > 0 and pieces[pieces.size - 1].level == level {
+    pieces[pieces.size - 1].digit
+  } else {
+    0
+  }
+}
+
+pub spec fn under(pieces: [Piece], level: Int) -> [Piece] {
+  if digit_on(pieces, level) == 0 { pieces } else { pieces[..pieces.size - 1] }
+}
+
+pub proof fn splits_at(pieces: [Piece], level: Int) {
+  require is_rising(pieces), is_below(pieces, level + 1)
+  claim is_rising(under(pieces, level)) and is_below(under(pieces, level), level)
+  claim total(pieces, 0)
+    == total(under(pieces, level), 0) + digit_on(pieces, level) * two_to(64 * level)
+}
+
+pub proof fn top_digit_decides(a: [Piece], b: [Piece], level: Int) {
+  require is_rising(a), is_below(a, level + 1), is_rising(b), is_below(b, level + 1)
+  claim if digit_on(a, level) > digit_on(b, level) { total(a, 0) > total(b, 0) }
+
+  splits_at(a, level)
+  splits_at(b, level)
+  tails_are_close(under(a, level), under(b, level), level)
+  unit = two_to(64 * level)
+  prove if digit_on(a, level) > digit_on(b, level) {
+    digit_on(a, level) * unit >= digit_on(b, level) * unit + unit
+  }
+}
+
+pub proof fn one_form(a: [Piece], b: [Piece]) {
+  require is_rising(a), is_rising(b), total(a, 0) == total(b, 0)
+  decreases a.size + b.size
+  claim a == b
+
+  if a.size > 0 or b.size > 0 {
+    level = if b.size == 0 or (a.size > 0 and a[a.size - 1].level > b[b.size - 1].level) {
+      a[a.size - 1].level
+    } else {
+      b[b.size - 1].level
+    }
+
+    top_digit_decides(a, b, level)
+    top_digit_decides(b, a, level)
+    prove a.size > 0 and b.size > 0 and a[a.size - 1] == b[b.size - 1]
+    one_form(a[..a.size - 1], b[..b.size - 1])
+  }
+}
