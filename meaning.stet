@@ -148,3 +148,21 @@ pub proof fn one_form(a: [Piece], b: [Piece]) {
     one_form(a[..a.size - 1], b[..b.size - 1])
   }
 }
+
+// A sum stays true when all of it is multiplied by 2^n, even if n is negative.
+pub proof fn sum_scales(sum: [Piece], a: [Piece], b: [Piece], power: Int, n: Int) {
+  require power.abs() <= 1 << 66, n.abs() <= 1 << 66
+  require total(sum, 0) == total(a, 0) + total(b, power)
+  claim total(sum, n) == total(a, n) + total(b, power + n)
+
+  if n >= 0 {
+    total_scales(sum, 0, n)
+    total_scales(a, 0, n)
+    total_scales(b, power, n)
+  } else {
+    total_scales(sum, n, -n)
+    total_scales(a, n, -n)
+    total_scales(b, power + n, -n)
+    prove (total(sum, n) - total(a, n) - total(b, power + n)) * pow2(-n) == 0
+  }
+}

@@ -14,11 +14,17 @@ pub Position<n> is Shown {
   fn text(self) -> Text { "({@axes.map(axis => "{axis}").join(", ")})" }
 }
 
-// For claims: the exact value on one axis.
+// For claims: the exact value on one axis, and that times 2^power.
 pub spec fn Position.exact<n>(self, axis: Int) -> Int {
   require 0 <= axis < n
 
   @axes[axis].exact()
+}
+
+pub spec fn Position.exact_scaled<n>(self, axis: Int, power: Int) -> Int {
+  require 0 <= axis < n
+
+  @axes[axis].exact_scaled(power)
 }
 
 pub fn Position.origin<n>() -> Position<n> {
@@ -66,8 +72,26 @@ pub fn Position.midpoint<n>(self, other: Position<n>) -> Position<n> {
 // Multiplies every coordinate by 2^power.
 pub fn Position.scaled<n>(self, power: Int) -> Position<n> fails OutOfRange {
   claim if succeeds {
-    every i in 0..n { result.exact(i) == @axes[i].exact_scaled(power) }
+    every i in 0..n { result.exact(i) == @exact_scaled(i, power) }
   }
 
   Position { axes: arrays.map(@axes, axis => axis.scaled(power)) }
+}
+
+// A sum stays true when all of it is multiplied by 2^by_power.
+internal proof fn sum_scales<n>(
+  sum: Position<n>,
+  a: Position<n>,
+  b: Position<n>,
+  power: Int,
+  by_power: Int,
+) {
+  require power.abs() <= 1 << 66, by_power.abs() <= 1 << 66
+  require every i in 0..n { sum.exact(i) == a.exact(i) + b.exact_scaled(i, power) }
+  claim every i in 0..n {
+    sum.exact_scaled(i, by_power)
+      == a.exact_scaled(i, by_power) + b.exact_scaled(i, power + by_power)
+  } by {
+    meaning.sum_scales(sum.axes[i].pieces, a.axes[i].pieces, b.axes[i].pieces, power, by_power)
+  }
 }

@@ -2,6 +2,7 @@
 // it.
 import ./meaning
 import ./position { Position }
+import ./transform { Transform }
 
 pub proof fn equal_positions_have_one_form<n>(a: Position<n>, b: Position<n>) {
   claim (a == b) == every i in 0..n { a.exact(i) == b.exact(i) }
@@ -29,8 +30,78 @@ pub fn halve_a_gap<n>(a: Position<n>, b: Position<n>) -> Position<n> {
   a.midpoint(b)
 }
 
+pub fn pan<n>(offset: Position<n>, point: Position<n>) -> Position<n> {
+  claim if succeeds {
+    every i in 0..n { result.exact(i) == point.exact(i) + offset.exact(i) }
+  }
+
+  Transform.panning(offset).apply(point)
+}
+
+pub fn zoom<n>(power: Int, about: Position<n>, point: Position<n>) -> Position<n> {
+  claim if succeeds {
+    every i in 0..n {
+      result.exact(i) - about.exact(i)
+        == point.exact_scaled(i, power) - about.exact_scaled(i, power)
+    }
+  }
+
+  zooming = Transform.zooming(power, about)
+  proof position.sum_scales(about, zooming.center, about, -power, power)
+  zooming.apply(point)
+}
+
+pub fn compose<n>(first: Transform<n>, second: Transform<n>, point: Position<n>) -> Bool {
+  claim if succeeds { result }
+
+  both = first.then(second)
+  halfway = first.apply(point)
+  (at_once, in_turn) = (both.apply(point), second.apply(halfway))
+
+  offset = point.minus(first.center)
+  proof {
+    position.sum_scales(both.center, first.center, second.center, -first.zoom, both.zoom)
+    position.sum_scales(point, first.center, offset, 0, first.zoom)
+    position.sum_scales(point, first.center, offset, 0, both.zoom)
+    position.sum_scales(halfway, Position<n>.origin(), offset, first.zoom, second.zoom)
+    equal_positions_have_one_form(at_once, in_turn)
+  }
+
+  at_once == in_turn
+}
+
+pub fn undo<n>(camera: Transform<n>, point: Position<n>) -> Bool {
+  claim if succeeds { result }
+
+  image = camera.apply(point)
+  inverse = camera.inverse()
+  (unapplied, inverted) = (camera.unapply(image), inverse.apply(image))
+
+  proof {
+    origin = Position<n>.origin()
+    offset = point.minus(camera.center)
+    position.sum_scales(point, camera.center, offset, 0, camera.zoom)
+    position.sum_scales(image, origin, offset, camera.zoom, -camera.zoom)
+    position.sum_scales(origin, camera.center, camera.center.negated(), 0, camera.zoom)
+    position.sum_scales(origin, inverse.center, camera.center, camera.zoom, -camera.zoom)
+    equal_positions_have_one_form(unapplied, point)
+    equal_positions_have_one_form(inverted, point)
+  }
+
+  unapplied == point and inverted == point
+}
+
 // Generic code is proved for the sizes that it's used with.
-pub fn in_two_and_three_dimensions(flat: Position<2>, solid: Position<3>) {
-  _ = (add_and_take_away(flat, flat), halve_a_gap(flat, flat))
-  _ = (add_and_take_away(solid, solid), halve_a_gap(solid, solid))
+pub fn in_two_and_three_dimensions(flat: Transform<2>, solid: Transform<3>) {
+  use_each_rule(flat, flat.center)
+  use_each_rule(solid, solid.center)
+}
+
+fn use_each_rule<n>(camera: Transform<n>, point: Position<n>) {
+  _ = add_and_take_away(point, point)
+  _ = halve_a_gap(point, point)
+  _ = pan(point, point)
+  _ = zoom(camera.zoom, point, point)
+  _ = compose(camera, camera, point)
+  _ = undo(camera, point)
 }

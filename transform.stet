@@ -13,6 +13,13 @@ pub data Transform<n> { center: Position<n>, zoom: Int }
 
 pub Transform<n> is Json, Bytes
 
+// For claims: exactly where the transform takes a point, on one axis.
+pub spec fn Transform.image<n>(self, point: Position<n>, axis: Int) -> Int {
+  require 0 <= axis < n
+
+  point.exact_scaled(axis, @zoom) - @center.exact_scaled(axis, @zoom)
+}
+
 pub fn Transform.identity<n>() -> Transform<n> { Transform { center: Position.origin(), zoom: 0 } }
 
 // Moves every point by the offset.
@@ -26,11 +33,23 @@ pub fn Transform.zooming<n>(power: Int, about: Position<n>) -> Transform<n> fail
 }
 
 pub fn Transform.apply<n>(self, point: Position<n>) -> Position<n> fails OutOfRange {
-  point.minus(@center).scaled(@zoom)
+  claim if succeeds {
+    every i in 0..n { result.exact(i) == @image(point, i) }
+  }
+
+  offset = point.minus(@center)
+  proof position.sum_scales(point, @center, offset, 0, @zoom)
+  offset.scaled(@zoom)
 }
 
 // Returns the point that `apply` takes to this one, such as the place under the pointer.
 pub fn Transform.unapply<n>(self, image: Position<n>) -> Position<n> fails OutOfRange {
+  claim if succeeds {
+    every i in 0..n {
+      result.exact(i) == @center.exact(i) + image.exact_scaled(i, -@zoom)
+    }
+  }
+
   @center.plus(image.scaled(opposite(@zoom)))
 }
 
