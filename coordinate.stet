@@ -15,7 +15,7 @@ const scale_limit = 1 << 57
 
 // A sum or a midpoint needs no refusal, because it takes 64 of them in a row to spread by a level,
 // and so more than 2^64 to use up the room between the two limits.
-const level_limit = 1 << 62
+internal const level_limit = 1 << 62
 type Level = Int where -level_limit <= it <= level_limit
 
 // How far one step can move a piece, in levels and in bits.

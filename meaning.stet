@@ -27,6 +27,10 @@ pub spec fn is_rising(pieces: [Piece]) -> Bool {
   }
 }
 
+pub spec fn distance(a: Int, b: Int) -> Int {
+  if a > b { a - b } else { b - a }
+}
+
 pub spec fn sign(n: Int) -> Int {
   if n > 0 { 1 } else if n < 0 { -1 } else { 0 }
 }

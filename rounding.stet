@@ -1,9 +1,9 @@
 // Rounds the difference of two coordinates to the nearest float, without allocating. All the
 // rounding is done on integers, so the float that's built at the end is exact.
 import ./coordinate {
-  Coordinate, Piece, base, bits_per_level, compare_pieces, top_digit, top_level,
+  Coordinate, Piece, Power, base, bits_per_level, compare_pieces, level_limit, top_digit, top_level,
 }
-import ./meaning { is_rising }
+import ./meaning { distance, is_below, is_rising, total, two_to }
 
 // A float type that coordinates can be rounded to.
 pub trait Precision: Plain + Number {
@@ -38,72 +38,210 @@ internal fn rounded_difference<F: Precision>(
   b: Coordinate,
   zoom: Int,
 ) -> Rounded<F>? {
-  lead = leading_difference(a.pieces, b.pieces)
-  if lead.amount == 0 { return Rounded { value: F.from_exact(0.0), error: 0.0 } }
+  nearest = nearest_float<F>(a, b, zoom)
+  power = nearest.spacing + zoom
+  if power + nearest.count.abs().bit_width() > F.exponent_range + 2 { return none }
 
-  // One more bit stands in for all the rest, which only matters as a way to break ties.
-  halves = (2 * lead.amount + lead.rest_sign).abs()
-  unit = i128(lead.level) * bits_per_level + zoom - 1
-
-  // The magnitude is under 2^top. The floats there are 2^spacing apart.
-  top = unit + bit_width(halves)
-  spacing = max(top, 1 - F.exponent_range) - F.significand_bits
-  if top > F.exponent_range + 2 { return none }
-
-  steps = nearest_steps(halves, spacing - unit)
-  if spacing + steps.count.bit_width() > F.exponent_range + 2 { return none }
-
-  signed = if lead.amount < 0 { -steps.count } else { steps.count }
   Rounded {
-    value: F.from_exact(F64(signed).ldexp(Int(spacing))),
-    error: if steps.is_exact { 0.0 } else { 1.0.ldexp(max(Int(spacing) - 1, finest_f64_power)) },
+    value: F.from_exact(F64(nearest.count).ldexp(Int(power))),
+    error: if nearest.is_exact { 0.0 } else { 1.0.ldexp(max(Int(power) - 1, finest_f64_power)) },
   }
 }
 
 // Half of this can't be written as an F64, so no error bound is smaller.
 const finest_f64_power = -1074
 
+// The number count * 2^spacing, in the world's units.
+internal data Nearest { count: Int, spacing: i128, is_exact: Bool }
+
+// The float that `rounded_difference` returns, still in integers, and with no limit on its size.
+internal fn nearest_float<F: Precision>(a: Coordinate, b: Coordinate, zoom: Int) -> Nearest {
+  subnormal_spacing = 1 - F.exponent_range - F.significand_bits
+  nearest_difference(a, b, F.significand_bits, i128(subnormal_spacing) - zoom)
+}
+
+type Bits = Int where 1 <= it <= 53
+
+// Rounds a - b to some number of significant bits, but never to a step that's finer than 2^finest.
+fn nearest_difference(a: Coordinate, b: Coordinate, bits: Bits, finest: Power) -> Nearest {
+  spec truth = a.exact() - b.exact()
+
+  claim 2 * distance(truth, result.count * two_to(result.spacing)) <= two_to(result.spacing)
+  claim if result.is_exact { truth == result.count * two_to(result.spacing) }
+  claim distance(result.count, 0) <= pow2(bits) and result.spacing >= finest
+
+  // No bit goes unused.
+  claim result.spacing == finest or distance(truth, 0) >= two_to(result.spacing + bits - 1)
+
+  lead = leading_difference(a.pieces, b.pieces)
+  if lead.amount == 0 { return Nearest { count: 0, spacing: finest, is_exact: true } }
+
+  // One more bit stands in for all the rest, which only matters as a way to break ties.
+  halves = (2 * lead.amount + lead.rest_sign).abs()
+  unit = i128(lead.level) * bits_per_level - 1
+  width = bit_width(halves)
+  spacing = max(unit + width - bits, finest)
+  steps = nearest_steps(halves, spacing - unit, bits)
+
+  proof {
+    size = distance(truth, 0)
+    meaning.exponents_add(unit, 1)
+    halves_are_close(truth, lead.amount, lead.rest_sign, two_to(unit))
+    pow2_is_shift(56)
+    if width <= 56 { pow2_grows(width, 56) }
+    prove lead.rest_sign == 0 or (halves % 2 == 1 and width > 56)
+    prove (lead.amount < 0) == (truth < 0)
+    width_is_used(size, halves, unit, width)
+    if spacing <= unit {
+      meaning.exponents_add(spacing, unit - spacing)
+      prove size == steps.count * two_to(spacing)
+    } else {
+      meaning.exponents_add(unit, spacing - unit)
+      steps_are_close(size, halves, two_to(unit), pow2(spacing - unit), steps.count)
+    }
+
+    prove 2 * distance(size, steps.count * two_to(spacing)) <= two_to(spacing)
+    prove if steps.is_exact { size == steps.count * two_to(spacing) }
+  }
+
+  count = if lead.amount < 0 { -steps.count } else { steps.count }
+  Nearest { count, spacing, is_exact: steps.is_exact }
+}
+
 // With this much in hand, whatever is left is under an eighth of an F64's last bit.
 const enough: i128 = 1 << 56
 
-// A difference is amount * base^level, plus a rest that's less than base^level either way. The rest
-// is 0 unless the amount has reached `enough`.
+// A difference is amount * base^level, plus a rest that's less than base^level either way.
 data Leading { amount: i128, level: Int, rest_sign: Int }
 
 // Subtracts from the coarsest level down, and stops as soon as it has enough bits for any float.
 fn leading_difference(a: [Piece], b: [Piece]) -> Leading {
-  proved require is_rising(a), is_rising(b)
+  spec rest = total(a, 0) - total(b, 0) - result.amount * two_to(64 * result.level)
 
-  var i = a.size, j = b.size, amount: i128 = 0, level = 0
+  proved require is_rising(a), is_rising(b)
+  claim distance(rest, 0) < two_to(64 * result.level) and result.rest_sign == meaning.sign(rest)
+  claim result.rest_sign == 0 or distance(result.amount, 0) >= enough
+  claim distance(result.amount, 0) <= enough * base and distance(result.level, 0) <= level_limit + 1
+
+  var i = a.size, j = b.size, amount: i128 = 0, level = level_limit + 1
   while (i > 0 or j > 0) and -enough < amount < enough {
+    invariant 0 <= i <= a.size and 0 <= j <= b.size
+    invariant distance(amount, 0) <= enough * base and distance(level, 0) <= level_limit + 1
+    invariant is_below(a[..i], level) and is_below(b[..j], level)
+    invariant total(a, 0) - total(b, 0)
+      == amount * two_to(64 * level) + total(a[..i], 0) - total(b[..j], 0)
+
     level = if amount == 0 { max(top_level(a[..i]), top_level(b[..j])) } else { level - 1 }
+    proof {
+      meaning.splits_at(a[..i], level)
+      meaning.splits_at(b[..j], level)
+      meaning.next_level(64 * level)
+    }
+
     (from_a, from_b) = (top_digit(a[..i], level), top_digit(b[..j], level))
     amount = amount * base + from_a - from_b
     if from_a != 0 { i -= 1 }
     if from_b != 0 { j -= 1 }
   }
 
+  proof meaning.tails_are_close(a[..i], b[..j], level)
   Leading { amount, level, rest_sign: compare_pieces(a[..i], b[..j]) }
 }
 
 data Steps { count: Int, is_exact: Bool }
 
+type Magnitude = i128 where 0 < it < 1 << 122
+
 // Returns the whole number nearest to magnitude / 2^shift, with ties going to the even one.
-fn nearest_steps(magnitude: i128, shift: i128) -> Steps {
+fn nearest_steps(magnitude: Magnitude, shift: i128, bits: Bits) -> Steps {
+  spec miss = distance(magnitude, result.count * pow2(shift))
+
+  proved require bit_width(magnitude) - shift <= bits
+  claim 0 <= result.count <= pow2(bits)
+  claim if shift <= 0 { result.count == magnitude * pow2(-shift) }
+  claim if shift > 0 { 2 * miss <= pow2(shift) and result.is_exact == (miss == 0) }
+  claim if shift > 1 and magnitude % 2 == 1 { 0 < 2 * miss <= pow2(shift) - 2 }
+
+  spec width = bit_width(magnitude)
   if shift <= 0 {
+    proof {
+      pow2_of_sum(width, -shift)
+      pow2_grows(width - shift, bits)
+      pow2_is_shift(-shift)
+      pow2_is_shift(bits)
+    }
+
     return Steps { count: Int(magnitude << Int(-shift)), is_exact: true }
   }
 
-  if shift > bit_width(magnitude) { return Steps { count: 0, is_exact: false } }
+  if shift > bit_width(magnitude) {
+    proof pow2_grows(width, shift)
+    return Steps { count: 0, is_exact: false }
+  }
 
-  below = magnitude >> Int(shift)
-  left_over = magnitude - (below << Int(shift))
   half = i128(1) << Int(shift - 1)
+  below = magnitude >> Int(shift)
+  left_over = magnitude - below * 2 * half
   rounds_up = left_over > half or (left_over == half and below % 2 == 1)
+
+  proof {
+    pow2_is_shift(shift - 1)
+    pow2_is_shift(shift)
+    pow2_of_sum(shift, bits)
+    pow2_grows(width, shift + bits)
+    prove pow2(shift) == 2 * half
+    prove 0 <= left_over < 2 * half
+    prove below < pow2(bits)
+    prove if shift > 1 { half == 2 * pow2(shift - 2) }
+  }
+
   Steps { count: Int(below) + Int(rounds_up), is_exact: left_over == 0 }
 }
 
-fn bit_width(magnitude: i128) -> Int {
+fn bit_width(magnitude: Magnitude) -> Int {
+  claim 1 <= result <= 122 and pow2(result - 1) <= magnitude < pow2(result)
+
   high = u64(magnitude >> 64)
-  if high > 0 { 128 - high.leading_zeros() } else { 64 - u64(magnitude).leading_zeros() }
+  width = if high > 0 { 128 - high.leading_zeros() } else { 64 - u64(magnitude).leading_zeros() }
+  prove 1 <= width <= 122 and (i128(1) << (width - 1)) <= magnitude < (i128(1) << width)
+  proof pow2_is_shift(width - 1)
+  proof pow2_is_shift(width)
+  width
+}
+
+// Counting in half units, with the rest's sign as the last bit, is out by less than one of them.
+proof fn halves_are_close(truth: Int, amount: Int, rest_sign: Int, half: Int) {
+  spec rest = truth - amount * 2 * half
+  spec halves = distance(2 * amount + rest_sign, 0)
+
+  require amount != 0, distance(rest, 0) < 2 * half, rest_sign == meaning.sign(rest)
+
+  claim (amount < 0) == (truth < 0)
+  claim distance(distance(truth, 0), halves * half) < half
+  claim if rest_sign == 0 { distance(truth, 0) == halves * half }
+
+  prove if amount > 0 { amount * half >= half } else { amount * half <= -half }
+}
+
+proof fn steps_are_close(size: Int, halves: Int, half: Int, step: Int, count: Int) {
+  spec miss = distance(halves, count * step)
+
+  require distance(size, halves * half) < half
+  require (size == halves * half and 2 * miss <= step) or 2 * miss <= step - 2
+
+  claim 2 * distance(size, count * step * half) <= step * half
+
+  prove distance(halves * half, count * step * half) == miss * half
+  prove if 2 * miss <= step - 2 { 2 * miss * half <= step * half - 2 * half }
+  prove 2 * miss * half <= step * half
+}
+
+proof fn width_is_used(size: Int, halves: Int, unit: Int, width: Int) {
+  require unit >= -(1 << 70), width >= 1, halves >= pow2(width - 1)
+  require distance(size, halves * two_to(unit)) < two_to(unit)
+  require size == halves * two_to(unit) or (halves % 2 == 1 and width > 1)
+  claim size >= two_to(unit + width - 1)
+
+  meaning.exponents_add(unit, width - 1)
+  prove if halves % 2 == 1 and width > 1 { halves - 1 >= pow2(width - 1) }
 }
