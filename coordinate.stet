@@ -76,6 +76,14 @@ pub fn Coordinate.from_int(whole: Int) -> Coordinate {
   Coordinate { pieces: [piece] }
 }
 
+internal fn Coordinate.power_of_two(power: Power) -> Coordinate {
+  claim result.exact() == two_to(power)
+
+  one = Coordinate { pieces: [Piece { level: 0, digit: 1 }] }
+  proof unfold total(one.pieces, power) 2
+  one.shifted(power)
+}
+
 // Takes the float's exact value, so 0.1 is the F64 nearest to a tenth, and -0.0 is zero.
 pub fn Coordinate.from_float(x: F64) -> Coordinate fails NotFinite {
   if not x.is_finite() { fail NotFinite {} }

@@ -1,6 +1,7 @@
 // Turns the positions near a camera into ordinary floats.
 import arrays
 import ./coordinate { Coordinate, NotFinite, OutOfRange }
+import ./meaning { distance, two_to }
 import ./position { Position }
 import ./rounding { Precision, rounded_difference }
 import ./transform { Transform }
@@ -11,6 +12,12 @@ pub type Tolerance = F64 where it.is_finite() and it > 0.0
 
 // The points that the camera takes to within `radius` of the middle of the screen, on every axis.
 pub data View<n> { camera: Transform<n>, radius: Radius }
+
+// The view's radius in the world's units.
+internal fn View.world_radius<n>(self) -> Coordinate {
+  radius = Coordinate.from_float(@radius) catch _ { panic("a Radius is finite") }
+  radius.shifted(-i128(@camera.zoom))
+}
 
 // A frame's floats are screen coordinates for the camera that it was last centered on. They stay
 // good while the real camera moves, so they can be kept in a vertex buffer until it's recentered.
@@ -43,6 +50,8 @@ TooCoarse is Shown {
 // Returns a frame that's centered on the view.
 pub fn Frame.new<n, F: Precision>(view: View<n>, tolerance: Tolerance) -> Frame<n, F>
     fails TooCoarse {
+  claim if succeeds { not result.needs_recentering(view) }
+
   frame = Frame<n, F> { camera: view.camera, tolerance }
   if frame.needs_recentering(view) { fail TooCoarse { radius: view.radius, tolerance } }
   frame
@@ -50,6 +59,8 @@ pub fn Frame.new<n, F: Precision>(view: View<n>, tolerance: Tolerance) -> Frame<
 
 // Centers the frame on the view. Any floats that it gave before then have to be worked out again.
 pub fn Frame.recenter<n, F: Precision>(edit self, view: View<n>) fails TooCoarse {
+  claim if succeeds { not @needs_recentering(view) } else { identical(self, old self) }
+
   self = Frame<n, F>.new(view, @tolerance)
 }
 
@@ -75,11 +86,16 @@ pub fn Frame.position<n, F: Precision>(self, at: [F; n]) -> Position<n>
 // If this is false, then everywhere in the view the frame's floats are finite, and are no further
 // apart on the screen than the tolerance. Ask it before drawing each new view.
 pub fn Frame.needs_recentering<n, F: Precision>(self, view: View<n>) -> Bool {
+  claim result
+    or (@reach(view.camera.zoom) is some(reach) and every i in 0..n {
+      distance(view.camera.center.exact(i), @camera.center.exact(i)) + view.world_radius().exact()
+        < two_to(reach - view.camera.zoom)
+    })
+
   reach = @reach(view.camera.zoom) else return true
-  radius = Coordinate.from_float(view.radius) catch _ { panic("a Radius is finite") }
-  room = Coordinate.from_int(1).shifted(reach).minus(radius)
+  room = Coordinate.power_of_two(i128(reach) - view.camera.zoom).minus(view.world_radius())
   for i in 0..n {
-    drift = view.camera.center.axes[i].minus(@camera.center.axes[i]).abs().shifted(view.camera.zoom)
+    drift = view.camera.center.axes[i].minus(@camera.center.axes[i]).abs()
     if drift.compare(room) >= 0 { return true }
   }
 
@@ -96,7 +112,7 @@ pub fn Frame.placement<n, F: Precision>(self, view: View<n>) -> Placement<n, F>?
 
 // On a screen with this zoom, the floats are good out to 2^reach from the frame's center. Returns
 // none if they're no good anywhere.
-fn Frame.reach<n, F: Precision>(self, zoom: Int) -> Int? {
+internal fn Frame.reach<n, F: Precision>(self, zoom: Int) -> Int? {
   range = F.exponent_range
   zoomed_by = try zoom.checked_sub(@camera.zoom)
   if not (-range <= zoomed_by <= range) { return none }

@@ -1,7 +1,9 @@
 // The rules that span several calls. This file is only here for its proofs, and users can't import
 // it.
-import ./meaning
+import ./frame { Frame, View }
+import ./meaning { distance }
 import ./position { Position }
+import ./rounding { Precision, nearest_float }
 import ./transform { Transform }
 
 pub proof fn equal_positions_have_one_form<n>(a: Position<n>, b: Position<n>) {
@@ -91,17 +93,50 @@ pub fn undo<n>(camera: Transform<n>, point: Position<n>) -> Bool {
   unapplied == point and inverted == point
 }
 
-// Generic code is proved for the sizes that it's used with.
-pub fn in_two_and_three_dimensions(flat: Transform<2>, solid: Transform<3>) {
-  use_each_rule(flat, flat.center)
-  use_each_rule(solid, solid.center)
+// Returns the power of two, in the screen's units, that separates the floats around a point in
+// view. frexp's exponent e says that the tolerance is at least 2^(e - 1), so this is at most half
+// of it.
+pub fn spacing_in_view<n, F: Precision>(
+  frame: Frame<n, F>,
+  view: View<n>,
+  point: Position<n>,
+  axis: Int,
+) -> i128 {
+  require 0 <= axis < n
+  claim if frame.needs_recentering(view) returns false
+      and view.world_radius() returns radius
+      and distance(point.exact(axis), view.camera.center.exact(axis)) <= radius.exact() {
+    result <= frame.tolerance.frexp().1 - 2
+  }
+
+  nearest = nearest_float<F>(point.axes[axis], frame.camera.center.axes[axis], frame.camera.zoom)
+  proof if frame.reach(view.camera.zoom) is some(reach) {
+    (edge, lowest) = (reach - view.camera.zoom, nearest.spacing + F.significand_bits - 1)
+    if edge <= lowest { meaning.two_to_grows(edge, lowest) }
+  }
+
+  nearest.spacing + view.camera.zoom
 }
 
-fn use_each_rule<n>(camera: Transform<n>, point: Position<n>) {
+// Generic code is proved for the sizes that it's used with.
+pub fn in_two_and_three_dimensions(flat: View<2>, solid: View<3>) {
+  use_each_rule(flat, flat.camera.center)
+  use_each_rule(solid, solid.camera.center)
+}
+
+fn use_each_rule<n>(view: View<n>, point: Position<n>) {
   _ = add_and_take_away(point, point)
   _ = halve_a_gap(point, point)
   _ = pan(point, point)
-  _ = zoom(camera.zoom, point, point)
-  _ = compose(camera, camera, point)
-  _ = undo(camera, point)
+  _ = zoom(view.camera.zoom, point, point)
+  _ = compose(view.camera, view.camera, point)
+  _ = undo(view.camera, point)
+  use_frame_rules<n, F32>(view, point)
+  use_frame_rules<n, F64>(view, point)
+}
+
+fn use_frame_rules<n, F: Precision>(view: View<n>, point: Position<n>) {
+  var frame = Frame<n, F>.new(view, 1.0)
+  frame.recenter(view)
+  _ = spacing_in_view(frame, view, point, 0)
 }
