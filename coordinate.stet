@@ -136,7 +136,7 @@ pub fn Coordinate.scaled(self, power: Int) -> Coordinate fails OutOfRange {
   claim if succeeds { result.pieces.size <= 2 * @pieces.size }
 
   product = @shifted(power)
-  if not product.is_within(scale_limit) { fail OutOfRange {} }
+  if product.pieces.any(piece => piece.level.abs() > scale_limit) { fail OutOfRange {} }
   product
 }
 
@@ -150,10 +150,6 @@ internal fn Coordinate.shifted(self, power: Power) -> Coordinate {
   proof meaning.total_scales(@pieces, 64 * levels, bits)
   proof pow2_is_shift(bits)
   Coordinate { pieces: combined([], @pieces, i128(1) << bits, levels) }
-}
-
-fn Coordinate.is_within(self, limit: Int) -> Bool {
-  @pieces.all(piece => -limit <= piece.level <= limit)
 }
 
 // Returns -1, 0 or 1, as self is less than, equal to or greater than the other.

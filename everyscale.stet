@@ -3,6 +3,8 @@
 
 pub module
 
+must only panic explicitly
+
 import ./coordinate
 import ./frame
 import ./position
