@@ -80,7 +80,6 @@ internal fn Coordinate.power_of_two(power: Power) -> Coordinate {
   claim result.exact() == two_to(power)
 
   one = Coordinate { pieces: [Piece { level: 0, digit: 1 }] }
-  proof unfold total(one.pieces, power) 2
   one.shifted(power)
 }
 

@@ -38,10 +38,6 @@ pub spec fn sign(n: Int) -> Int {
 pub proof fn exponents_add(exponent: Int, n: Int) {
   require exponent >= -(1 << 70), n >= 0
   claim two_to(exponent + n) == two_to(exponent) * pow2(n)
-
-  unfold two_to(exponent + n)
-  unfold two_to(exponent)
-  pow2_of_sum(exponent + (1 << 70), n)
 }
 
 pub proof fn next_level(exponent: Int) {
@@ -49,7 +45,6 @@ pub proof fn next_level(exponent: Int) {
   claim two_to(exponent + 64) == two_to(exponent) * (1 << 64)
 
   exponents_add(exponent, 64)
-  pow2_is_shift(64)
 }
 
 // The `power` of `total` really does multiply by a power of two.
@@ -67,8 +62,6 @@ pub proof fn two_to_grows(low: Int, high: Int) {
   require low <= high
   claim two_to(low) <= two_to(high)
 
-  unfold two_to(low)
-  unfold two_to(high)
   pow2_grows(low + (1 << 70), high + (1 << 70))
 }
 
@@ -85,11 +78,9 @@ pub proof fn tail_is_small(pieces: [Piece], level: Int) {
 
   if pieces.size > 0 {
     top = pieces[pieces.size - 1]
-    unit = two_to(64 * top.level)
     tail_is_small(pieces[..pieces.size - 1], top.level)
     next_level(64 * top.level)
     two_to_grows(64 * top.level + 64, 64 * level)
-    prove -(1 << 63) * unit <= top.digit * unit <= ((1 << 63) - 1) * unit
   }
 }
 
@@ -125,15 +116,10 @@ pub proof fn top_digit_decides(a: [Piece], b: [Piece], level: Int) {
   require is_rising(a), is_below(a, level + 1), is_rising(b), is_below(b, level + 1)
   claim if digit_on(a, level) > digit_on(b, level) { total(a, 0) > total(b, 0) }
 
-  splits_at(a, level)
-  splits_at(b, level)
   tails_are_close(under(a, level), under(b, level), level)
-  unit = two_to(64 * level)
-  prove if digit_on(a, level) > digit_on(b, level) {
-    digit_on(a, level) * unit >= digit_on(b, level) * unit + unit
-  }
 }
 
+// Each number can be written in only one way.
 pub proof fn one_form(a: [Piece], b: [Piece]) {
   require is_rising(a), is_rising(b), total(a, 0) == total(b, 0)
   decreases a.size + b.size
@@ -148,6 +134,8 @@ pub proof fn one_form(a: [Piece], b: [Piece]) {
 
     top_digit_decides(a, b, level)
     top_digit_decides(b, a, level)
+
+    // Neither top digit can be the greater, so the two share their top piece.
     prove a.size > 0 and b.size > 0 and a[a.size - 1] == b[b.size - 1]
     one_form(a[..a.size - 1], b[..b.size - 1])
   }
@@ -167,6 +155,5 @@ pub proof fn sum_scales(sum: [Piece], a: [Piece], b: [Piece], power: Int, n: Int
     total_scales(sum, n, -n)
     total_scales(a, n, -n)
     total_scales(b, power + n, -n)
-    prove (total(sum, n) - total(a, n) - total(b, power + n)) * pow2(-n) == 0
   }
 }

@@ -86,11 +86,10 @@ fn nearest_difference(a: Coordinate, b: Coordinate, bits: Bits, finest: Power) -
   proof {
     size = distance(truth, 0)
     meaning.exponents_add(unit, 1)
-    halves_are_close(truth, lead.amount, lead.rest_sign, two_to(unit))
-    pow2_is_shift(56)
     if width <= 56 { pow2_grows(width, 56) }
+
+    // If there's a rest, its bit is far enough down that it can't be mistaken for a tie.
     prove lead.rest_sign == 0 or (halves % 2 == 1 and width > 56)
-    prove (lead.amount < 0) == (truth < 0)
     width_is_used(size, halves, unit, width)
     if spacing <= unit {
       meaning.exponents_add(spacing, unit - spacing)
@@ -99,9 +98,6 @@ fn nearest_difference(a: Coordinate, b: Coordinate, bits: Bits, finest: Power) -
       meaning.exponents_add(unit, spacing - unit)
       steps_are_close(size, halves, two_to(unit), pow2(spacing - unit), steps.count)
     }
-
-    prove 2 * distance(size, steps.count * two_to(spacing)) <= two_to(spacing)
-    prove if steps.is_exact { size == steps.count * two_to(spacing) }
   }
 
   count = if lead.amount < 0 { -steps.count } else { steps.count }
@@ -168,7 +164,6 @@ fn nearest_steps(magnitude: Magnitude, shift: i128, bits: Bits) -> Steps {
       pow2_of_sum(width, -shift)
       pow2_grows(width - shift, bits)
       pow2_is_shift(-shift)
-      pow2_is_shift(bits)
     }
 
     return Steps { count: Int(magnitude << Int(-shift)), is_exact: true }
@@ -185,14 +180,9 @@ fn nearest_steps(magnitude: Magnitude, shift: i128, bits: Bits) -> Steps {
   rounds_up = left_over > half or (left_over == half and below % 2 == 1)
 
   proof {
-    pow2_is_shift(shift - 1)
     pow2_is_shift(shift)
     pow2_of_sum(shift, bits)
     pow2_grows(width, shift + bits)
-    prove pow2(shift) == 2 * half
-    prove 0 <= left_over < 2 * half
-    prove below < pow2(bits)
-    prove if shift > 1 { half == 2 * pow2(shift - 2) }
   }
 
   Steps { count: Int(below) + Int(rounds_up), is_exact: left_over == 0 }
@@ -205,24 +195,10 @@ fn bit_width(magnitude: Magnitude) -> Int {
   width = if high > 0 { 128 - high.leading_zeros() } else { 64 - u64(magnitude).leading_zeros() }
   prove 1 <= width <= 122 and (i128(1) << (width - 1)) <= magnitude < (i128(1) << width)
   proof pow2_is_shift(width - 1)
-  proof pow2_is_shift(width)
   width
 }
 
-// Counting in half units, with the rest's sign as the last bit, is out by less than one of them.
-proof fn halves_are_close(truth: Int, amount: Int, rest_sign: Int, half: Int) {
-  spec rest = truth - amount * 2 * half
-  spec halves = distance(2 * amount + rest_sign, 0)
-
-  require amount != 0, distance(rest, 0) < 2 * half, rest_sign == meaning.sign(rest)
-
-  claim (amount < 0) == (truth < 0)
-  claim distance(distance(truth, 0), halves * half) < half
-  claim if rest_sign == 0 { distance(truth, 0) == halves * half }
-
-  prove if amount > 0 { amount * half >= half } else { amount * half <= -half }
-}
-
+// Rounding the halves rounds the true size too, provided that they're exact or clear of a tie.
 proof fn steps_are_close(size: Int, halves: Int, half: Int, step: Int, count: Int) {
   spec miss = distance(halves, count * step)
 
@@ -230,12 +206,9 @@ proof fn steps_are_close(size: Int, halves: Int, half: Int, step: Int, count: In
   require (size == halves * half and 2 * miss <= step) or 2 * miss <= step - 2
 
   claim 2 * distance(size, count * step * half) <= step * half
-
-  prove distance(halves * half, count * step * half) == miss * half
-  prove if 2 * miss <= step - 2 { 2 * miss * half <= step * half - 2 * half }
-  prove 2 * miss * half <= step * half
 }
 
+// The true size has as many bits as the halves do, since an odd number isn't a power of two.
 proof fn width_is_used(size: Int, halves: Int, unit: Int, width: Int) {
   require unit >= -(1 << 70), width >= 1, halves >= pow2(width - 1)
   require distance(size, halves * two_to(unit)) < two_to(unit)
@@ -243,5 +216,4 @@ proof fn width_is_used(size: Int, halves: Int, unit: Int, width: Int) {
   claim size >= two_to(unit + width - 1)
 
   meaning.exponents_add(unit, width - 1)
-  prove if halves % 2 == 1 and width > 1 { halves - 1 >= pow2(width - 1) }
 }
