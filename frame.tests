@@ -137,6 +137,15 @@ test "zooming at the center asks before the floats overflow or underflow" {
   }
 }
 
+test "zooming in with a tiny tolerance asks before the subnormal floats are too coarse" {
+  view = View { ..home, radius: 0.0 }
+  frame = Frame<2, F32>.new(view, 1e-30)
+  for zoom in 0..=130 {
+    fine = check_fine_or_asks(frame, moved(view, [0, 0], 0, zoom))
+    expect fine or zoom > 20
+  }
+}
+
 test "a tolerance that no centering can meet is refused" {
   expect Frame<2, F32>.new(home, 1e-5) fails TooCoarse { .. }
   expect Frame<2, F32>.new(View { ..home, radius: 0.0 }, 1e-50) fails TooCoarse { .. }
