@@ -16,3 +16,18 @@
    them.
 6. A frame asks to be recentered before its floats get coarser than my tolerance anywhere in the
    view, and once I've recentered it, it stops asking.
+
+## Other rules
+- A frame asks early, once its floats could be more than half the tolerance apart, with the tolerance
+  rounded down to a power of two. So a view's radius can be 2^22 to 2^23 tolerances with F32s, and
+  2^51 to 2^52 with F64s, less however far it has moved from the frame's center.
+- A frame also asks when a zoom would take its floats near overflow or underflow, and after any zoom
+  of more than 2^126 for F32s or 2^1022 for F64s.
+- A recentering that's refused leaves the frame as it was.
+- `local` answers for points outside the view too, with a larger error, until the floats overflow.
+- A tie rounds to the even float. The error is 0 only if the floats are exact.
+- A coordinate's text has one term for each piece, and pieces may be negative, so 1.5 prints as
+  `2 - 2^-1`. `parse` takes terms in any order, and needs spaces around each + and -. It refuses
+  decimal points, a whole number above 2^63 - 1, and an exponent beyond 2^66 either way.
+- A zoom's exponent has to have an opposite, so the lowest Int is refused by `zooming`, `inverse`,
+  `unapply` and the left side of `then`.
