@@ -1,5 +1,4 @@
 // Turns the positions near a camera into ordinary floats.
-import arrays
 import ./coordinate { Coordinate, NotFinite, OutOfRange }
 import ./meaning { distance, two_to }
 import ./position { Position }
@@ -35,7 +34,9 @@ pub data Placement<n, F: Precision> { center: [F; n], scale: F }
 
 // For a point in the view, this is within the frame's tolerance of its true place.
 pub fn Placement.on_screen<n, F: Precision + Float>(self, at: [F; n]) -> [F; n] {
-  arrays.filled_by(i => (at[i] - @center[i]) * @scale)
+  var pixels = at
+  for i in 0..n { pixels[i] = (at[i] - @center[i]) * @scale }
+  pixels
 }
 
 // Even a frame that's centered on the view would be too coarse for it.
@@ -80,7 +81,9 @@ pub fn Frame.local<n, F: Precision>(self, position: Position<n>) -> Local<n, F>?
 // Returns the exact position that some of this frame's floats stand for.
 pub fn Frame.position<n, F: Precision>(self, at: [F; n]) -> Position<n>
     fails NotFinite | OutOfRange {
-  @camera.unapply(Position.from_floats(arrays.map(at, x => F64(x))))
+  var widened = [0.0; n]
+  for i in 0..n { widened[i] = F64(at[i]) }
+  @camera.unapply(Position.from_floats(widened))
 }
 
 // If this is false, then everywhere in the view the frame's floats are finite, and are no further

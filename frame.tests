@@ -110,10 +110,10 @@ const home = View<2> { camera: Transform.identity(), radius: 1000.0 }
 test "a frame keeps going until the view's edge reaches its limit" {
   // F32s under 2^20 are at most 1/16 apart, which is half of the tolerance.
   frame = Frame<2, F32>.new(home, each(0.125, 0.24))
-  direction = each([1, 0], [-1, 0], [0, 1], [0, -1])
+  (x, y) = each((1, 0), (-1, 0), (0, 1), (0, -1))
   limit = (1 << 20) - 1000
-  expect check_fine_or_asks(frame, moved(home, arrays.map(direction, d => d * (limit - 1)), 0, 0))
-  expect frame.needs_recentering(moved(home, arrays.map(direction, d => d * limit), 0, 0))
+  expect check_fine_or_asks(frame, moved(home, [x * (limit - 1), y * (limit - 1)], 0, 0))
+  expect frame.needs_recentering(moved(home, [x * limit, y * limit], 0, 0))
 }
 
 test "zooming in away from the center uses up the tolerance" {

@@ -1,5 +1,4 @@
 // Points and offsets, with an exact coordinate on each axis.
-import arrays
 import bytes { Bytes }
 import json { Json }
 import ./coordinate { Coordinate, NotFinite, OutOfRange }
@@ -30,43 +29,50 @@ pub spec fn Position.exact_scaled<n>(self, axis: Int, power: Int) -> Int {
 pub fn Position.origin<n>() -> Position<n> {
   claim every i in 0..n { result.exact(i) == 0 }
 
-  Position { axes: arrays.filled_by(_ => Coordinate.zero()) }
+  Position { axes: [Coordinate.zero(); n] }
+}
+
+inline fn Position.by_axis<n, E>(coordinate_on: fn(Int) -> Coordinate fails E) -> Position<n>
+    fails E {
+  var position = Position<n>.origin()
+  for i in 0..n { position.axes[i] = coordinate_on(i) }
+  position
 }
 
 pub fn Position.from_ints<n>(wholes: [Int; n]) -> Position<n> {
   claim every i in 0..n { result.exact(i) == wholes[i] * two_to(0) }
 
-  Position { axes: arrays.map(wholes, whole => Coordinate.from_int(whole)) }
+  Position.by_axis(i => Coordinate.from_int(wholes[i]))
 }
 
 // Takes each float's exact value.
 pub fn Position.from_floats<n>(floats: [F64; n]) -> Position<n> fails NotFinite {
-  Position { axes: arrays.map(floats, x => Coordinate.from_float(x)) }
+  Position.by_axis(i => Coordinate.from_float(floats[i]))
 }
 
 pub fn Position.plus<n>(self, offset: Position<n>) -> Position<n> {
   claim every i in 0..n { result.exact(i) == @exact(i) + offset.exact(i) }
 
-  Position { axes: arrays.filled_by(i => @axes[i].plus(offset.axes[i])) }
+  Position.by_axis(i => @axes[i].plus(offset.axes[i]))
 }
 
 // Takes an offset away. Given a point, it returns the offset from there to self.
 pub fn Position.minus<n>(self, offset: Position<n>) -> Position<n> {
   claim every i in 0..n { result.exact(i) == @exact(i) - offset.exact(i) }
 
-  Position { axes: arrays.filled_by(i => @axes[i].minus(offset.axes[i])) }
+  Position.by_axis(i => @axes[i].minus(offset.axes[i]))
 }
 
 pub fn Position.negated<n>(self) -> Position<n> {
   claim every i in 0..n { result.exact(i) == -@exact(i) }
 
-  Position { axes: arrays.map(@axes, axis => axis.negated()) }
+  Position.by_axis(i => @axes[i].negated())
 }
 
 pub fn Position.midpoint<n>(self, other: Position<n>) -> Position<n> {
   claim every i in 0..n { 2 * result.exact(i) == @exact(i) + other.exact(i) }
 
-  Position { axes: arrays.filled_by(i => @axes[i].midpoint(other.axes[i])) }
+  Position.by_axis(i => @axes[i].midpoint(other.axes[i]))
 }
 
 // Multiplies every coordinate by 2^power.
@@ -75,7 +81,7 @@ pub fn Position.scaled<n>(self, power: Int) -> Position<n> fails OutOfRange {
     every i in 0..n { result.exact(i) == @exact_scaled(i, power) }
   }
 
-  Position { axes: arrays.map(@axes, axis => axis.scaled(power)) }
+  Position.by_axis(i => @axes[i].scaled(power))
 }
 
 // A sum stays true when all of it is multiplied by 2^by_power.
