@@ -199,6 +199,7 @@ fn combined(a: [Piece], b: [Piece], factor: Factor, shift: Shift) -> List<Piece>
   proved require is_rising(a), is_rising(b)
   claim is_rising(result) and result.size <= 2 * (a.size + b.size)
   claim total(result, 0) == total(a, 0) + factor * total(b, 64 * shift)
+  claim terminates
 
   var out = List<Piece>(), i = 0, j = 0, level = Int.min_value(), carry: i128 = 0
   while i < a.size or j < b.size or carry != 0 {
@@ -209,6 +210,7 @@ fn combined(a: [Piece], b: [Piece], factor: Factor, shift: Shift) -> List<Piece>
     invariant is_rising(out) and every piece in out { piece.level < level }
     invariant total(out, 0) + carry * two_to(64 * level)
       == total(a[..i], 0) + factor * total(b[..j], 64 * shift)
+    decreases (a.size - i + b.size - j, meaning.distance(carry, 0))
 
     next_a = if i < a.size { a[i].level } else { Int.max_value() }
     next_b = if j < b.size { b[j].level + shift } else { Int.max_value() }

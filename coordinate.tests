@@ -1,6 +1,8 @@
 import ./model { Digits, NearPower, built, exact, exact_float, times_power, value_of }
 
 fn of_pieces(pieces: [(Int, Int)]) -> Coordinate {
+  require every i in 1..pieces.size { pieces[i - 1].0 < pieces[i].0 }
+
   Coordinate { pieces: pieces.map(((level, digit)) => Piece { level, digit }) }
 }
 

@@ -118,6 +118,7 @@ fn leading_difference(a: [Piece], b: [Piece]) -> Leading {
   claim distance(rest, 0) < two_to(64 * result.level) and result.rest_sign == meaning.sign(rest)
   claim result.rest_sign == 0 or distance(result.amount, 0) >= enough
   claim distance(result.amount, 0) <= enough * base and distance(result.level, 0) <= level_limit + 1
+  claim terminates
 
   var i = a.size, j = b.size, amount: i128 = 0, level = level_limit + 1
   while (i > 0 or j > 0) and -enough < amount < enough {
@@ -126,6 +127,7 @@ fn leading_difference(a: [Piece], b: [Piece]) -> Leading {
     invariant is_below(a[..i], level) and is_below(b[..j], level)
     invariant total(a, 0) - total(b, 0)
       == amount * two_to(64 * level) + total(a[..i], 0) - total(b[..j], 0)
+    decreases level + level_limit + 1
 
     level = if amount == 0 { max(top_level(a[..i]), top_level(b[..j])) } else { level - 1 }
     proof {
