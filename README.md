@@ -53,7 +53,7 @@ These hold for every call that returns. The rules about positions, transforms an
 - Two positions are `==` exactly when their values are equal.
 - A sum, a difference or a scaling has at most twice as many pieces as went into it, however far apart their scales are.
 - Pans and zooms move points exactly. `then` does what its two transforms do in turn, and `inverse` and `unapply` undo `apply`.
-- A frame rounds each coordinate to a whole number of steps, and is out by at most half a step. If it isn't asking to be recentered, then everywhere in the view a step on the screen is at most half the tolerance. The conversions at each end are only tested: reading the radius and the tolerance from their floats, and writing the steps as a float and its `error`.
+- The rounding that a frame uses gives a whole number of steps, and is out by at most half a step. If the frame isn't asking to be recentered, then everywhere in the view a step on the screen is at most half the tolerance. The code at each end is only tested: taking the radius and the tolerance from their floats, and `local` turning the steps into floats and an `error`.
 - A frame that has just been made or recentered doesn't ask again for that view.
 
 ## What's only tested
