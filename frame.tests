@@ -1,9 +1,10 @@
 import big { Integer }
 import ./model { Digits, NearPower, built_point, exact_float, times_power, value_of }
 
-// Where a camera puts a point on one axis of the screen, in big integers.
-fn on_screen(camera: Transform<2>, point: Position<2>, axis: Int) -> Integer {
-  times_power(value_of(point.axes[axis]).sub(value_of(camera.center.axes[axis])), camera.zoom)
+// How far a float is from where a camera puts a point on one axis, in big integers.
+fn miss(x: F64, camera: Transform<2>, point: Position<2>, axis: Int) -> Integer {
+  offset = value_of(point.axes[axis]).sub(value_of(camera.center.axes[axis]))
+  times_power(offset, camera.zoom).sub(exact_float(x)).abs()
 }
 
 fn at_most(a: Integer, b: Integer) -> Bool { a.compare(b) <= 0 }
@@ -38,9 +39,8 @@ fn points_in(view: View<2>) -> List<Position<2>> {
 
 fn expect_within_error<F: Precision>(frame: Frame<2, F>, point: Position<2>) {
   local = frame.local(point) else return
-  for axis in 0..2 {
-    miss = on_screen(frame.camera, point, axis).sub(exact_float(F64(local.at[axis]))).abs()
-    expect at_most(miss, exact_float(local.error))
+  for axis, x in local.at {
+    expect at_most(miss(F64(x), frame.camera, point, axis), exact_float(local.error))
   }
 
   expect frame.local(frame.position(local.at)) == Local { at: local.at, error: 0.0 }
@@ -69,6 +69,10 @@ fn check_fine_or_asks<F: Precision + Float>(frame: Frame<2, F>, view: View<2>) -
     expect at_most(times_power(exact_float(local.error), zoomed_by), tolerance)
     for x in local.at {
       expect at_most(times_power(exact_float(gap_at(x)), zoomed_by), tolerance)
+    }
+
+    for axis, pixel in placement.on_screen(local.at) {
+      expect at_most(miss(F64(pixel), view.camera, point, axis), tolerance)
     }
   }
 
@@ -106,6 +110,14 @@ test "a frame is fine enough all through a journey, or asks" (
 }
 
 const home = View<2> { camera: Transform.identity(), radius: 1000.0 }
+
+test "floats that were kept are drawn in a view that has zoomed in or out" {
+  (zoom, scale, pixels) = each((3, 8.0, [592.0, -96.0]), (-3, 0.125, [9.25, -1.5]))
+  frame = Frame<2, F64>.new(home, 0.01)
+  placement = frame.placement(moved(home, [10, 4], 0, zoom)) else panic("it has hardly moved")
+  expect placement == Placement { center: [-10.0, -4.0], scale }
+  expect placement.on_screen([64.0, -16.0]) == pixels
+}
 
 test "a frame keeps going until the view's edge reaches its limit" {
   // F32s under 2^20 are at most 1/16 apart, which is half of the tolerance.
@@ -171,7 +183,17 @@ test "a position beyond the floats' range has none" {
 
 type Place = Int where -(1 << 30) <= it <= 1 << 30
 
+// The tolerance is the least that a frame accepts for this radius, and the pan leaves the view's
+// edge just inside the frame's limit.
+fn check_tightest<F: Precision + Float>(tolerance: F64, pan: [Int; 2], zoom: Int) {
+  view = View { ..home, radius: 1_000_000.0 }
+  expect Frame<2, F>.new(view, tolerance.nextafter(0.0)) fails TooCoarse { .. }
+  expect check_fine_or_asks(Frame<2, F>.new(view, tolerance), moved(view, pan, -15 - zoom, zoom))
+}
+
 test "drawing is within the tolerance when that is as tight as it can be" (x: Place, y: Place) {
-  frame = Frame<2, F32>.new(View { ..home, radius: 1_000_000.0 }, 0.125)
-  expect check_fine_or_asks(frame, moved(View { ..home, radius: 1_000_000.0 }, [x, y], -15, 0))
+  for zoom in [-7, 0, 7] {
+    check_tightest<F32>(0.125, [x, y], zoom)
+    check_tightest<F64>(1.0.ldexp(-32), [x, y], zoom)
+  }
 }

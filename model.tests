@@ -53,6 +53,8 @@ pub fn built(digits: Digits) -> Coordinate {
 
 // Reads a finite float's value from its bits.
 pub fn exact_float(x: F64) -> Integer {
+  require x.is_finite()
+
   exponent = Int((x.bits() >> 52) & 0x7ff)
   fraction = Int(x.bits() & 0xf_ffff_ffff_ffff)
   size = if exponent == 0 {
