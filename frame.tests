@@ -1,8 +1,8 @@
 import big { Integer }
-import ./model { Digits, NearPower, built_point, exact_float, times_power, value_of }
+import ./model { Digits, NearPower, built_point, exact_float, on_axes, times_power, value_of }
 
 // How far a float is from where a camera puts a point on one axis, in big integers.
-fn miss(x: F64, camera: Transform<2>, point: Position<2>, axis: Int) -> Integer {
+fn miss<n>(x: F64, camera: Transform<n>, point: Position<n>, axis: Int) -> Integer {
   offset = value_of(point.axes[axis]).sub(value_of(camera.center.axes[axis]))
   times_power(offset, camera.zoom).sub(exact_float(x)).abs()
 }
@@ -20,16 +20,27 @@ fn gap_at<F: Precision>(x: F) -> F64 {
 }
 
 // Moves a view by whole pixels times 2^power, and then zooms it about the middle of the screen.
-fn moved(view: View<2>, pixels: [Int; 2], power: Int, zoom: Int) -> View<2> {
+fn moved<n>(view: View<n>, pixels: [Int; n], power: Int, zoom: Int) -> View<n> {
   pan = Transform.panning(Position.from_ints(pixels).scaled(power))
   View { ..view, camera: view.camera.then(pan).then(Transform.zooming(zoom, Position.origin())) }
 }
 
-// The view's corners and middle, and a point near each whose digits go far below any float's.
-fn points_in(view: View<2>) -> List<Position<2>> {
-  var points = List<Position<2>>()
-  for (x, y) in [(1.0, 1.0), (1.0, -1.0), (-1.0, 1.0), (-1.0, -1.0), (0.0, 0.0), (0.3, -0.7)] {
-    image = Position.from_floats([x * view.radius, y * view.radius])
+// The view's corners, its middle and one other point, and a point near each whose digits go far
+// below any float's.
+fn points_in<n>(view: View<n>) -> List<Position<n>> {
+  var spots: List<[F64; n]> = [
+    [0.0; n],
+    on_axes<n, F64>([0.3, -0.7, 0.9, -0.1].map(x => x * view.radius)),
+  ]
+  for corner in 0..(1 << n) {
+    sides =
+      List.filled_by(n, axis => if (corner >> axis) % 2 == 0 { view.radius } else { -view.radius })
+    spots.push(on_axes<n, F64>(sides))
+  }
+
+  var points = List<Position<n>>()
+  for spot in spots {
+    image = Position.from_floats(spot)
     points.push(view.camera.unapply(image))
     points.push(view.camera.unapply(image.minus(image.scaled(-21)).minus(image.scaled(-90))))
   }
@@ -37,7 +48,7 @@ fn points_in(view: View<2>) -> List<Position<2>> {
   points
 }
 
-fn expect_within_error<F: Precision>(frame: Frame<2, F>, point: Position<2>) {
+fn expect_within_error<n, F: Precision>(frame: Frame<n, F>, point: Position<n>) {
   local = frame.local(point) else return
   for axis, x in local.at {
     expect at_most(miss(F64(x), frame.camera, point, axis), exact_float(local.error))
@@ -46,19 +57,26 @@ fn expect_within_error<F: Precision>(frame: Frame<2, F>, point: Position<2>) {
   expect frame.local(frame.position(local.at)) == Local { at: local.at, error: 0.0 }
 }
 
+fn check_error_bound<n>(center: [Digits], offset: [Digits], zoom: Int) {
+  view = View { camera: Transform { center: built_point<n>(center), zoom }, radius: 1000.0 }
+  point = view.camera.center.plus(built_point<n>(offset))
+  expect_within_error(Frame<n, F32>.new(view, 0.01), point)
+  expect_within_error(Frame<n, F64>.new(view, 0.01), point)
+}
+
 test "floats are within their error bound" (
-  center: (Digits, Digits),
-  offset: (Digits, Digits),
+  center: [Digits; 4],
+  offset: [Digits; 4],
   zoom: NearPower,
 ) {
-  view = View { camera: Transform { center: built_point(center), zoom }, radius: 1000.0 }
-  point = built_point(center).plus(built_point(offset))
-  expect_within_error(Frame<2, F32>.new(view, 0.01), point)
-  expect_within_error(Frame<2, F64>.new(view, 0.01), point)
+  check_error_bound<1>(center, offset, zoom)
+  check_error_bound<2>(center, offset, zoom)
+  check_error_bound<3>(center, offset, zoom)
+  check_error_bound<4>(center, offset, zoom)
 }
 
 // Returns whether the frame would draw the view without being recentered.
-fn check_fine_or_asks<F: Precision + Float>(frame: Frame<2, F>, view: View<2>) -> Bool {
+fn check_fine_or_asks<n, F: Precision + Float>(frame: Frame<n, F>, view: View<n>) -> Bool {
   expect (frame.placement(view) is none) == frame.needs_recentering(view)
   placement = frame.placement(view) else return false
 
@@ -81,16 +99,17 @@ fn check_fine_or_asks<F: Precision + Float>(frame: Frame<2, F>, view: View<2>) -
 
 type Pan = Int where -4000 <= it <= 4000
 type SmallPower = Int where -12 <= it <= 12
-type Move = pan(Pan, Pan, SmallPower) | zoom(SmallPower) | leap(NearPower)
+type Move = pan([Pan; 4], SmallPower) | zoom(SmallPower) | leap(NearPower)
 type Moves = List<Move> where it.size <= 10
 
-fn check_journey<F: Precision + Float>(start: View<2>, tolerance: F64, moves: Moves) {
-  var view = start, frame = Frame<2, F>.new(start, tolerance)
+fn check_journey<n, F: Precision + Float>(center: [Digits], tolerance: F64, moves: Moves) {
+  var view = View { camera: Transform { center: built_point<n>(center), zoom: 0 }, radius: 960.0 }
+  var frame = Frame<n, F>.new(view, tolerance)
   for move in moves {
     view = match move {
-      :pan(x, y, power) => moved(view, [x, y], power, 0)
-      :zoom(power) => moved(view, [0, 0], 0, power)
-      :leap(power) => moved(view, [0, 0], 0, power)
+      :pan(pixels, power) => moved(view, on_axes<n, Int>(pixels.map(x => Int(x))), power, 0)
+      :zoom(power) => moved(view, [0; n], 0, power)
+      :leap(power) => moved(view, [0; n], 0, power)
     }
 
     if not check_fine_or_asks(frame, view) {
@@ -100,16 +119,48 @@ fn check_journey<F: Precision + Float>(start: View<2>, tolerance: F64, moves: Mo
   }
 }
 
-test "a frame is fine enough all through a journey, or asks" (
-  center: (Digits, Digits),
-  moves: Moves,
-) {
-  start = View { camera: Transform { center: built_point(center), zoom: 0 }, radius: 960.0 }
-  check_journey<F32>(start, 0.01, moves)
-  check_journey<F64>(start, 1e-10, moves)
+test "a frame is fine enough all through a journey, or asks" (center: [Digits; 2], moves: Moves) {
+  check_journey<2, F32>(center, 0.01, moves)
+  check_journey<2, F64>(center, 1e-10, moves)
+}
+
+test "so is a frame in three dimensions" (center: [Digits; 3], moves: Moves) {
+  check_journey<3, F32>(center, 0.01, moves)
+  check_journey<3, F64>(center, 1e-10, moves)
+}
+
+test "so is a frame in one dimension, or in four" (center: [Digits; 4], moves: Moves) {
+  check_journey<1, F64>(center, 1e-10, moves)
+  check_journey<4, F32>(center, 0.01, moves)
 }
 
 const home = View<2> { camera: Transform.identity(), radius: 1000.0 }
+const home_in_space = View<3> { camera: Transform.identity(), radius: 1000.0 }
+
+fn along(axis: Int, length: Int) -> [Int; 3] {
+  var offset = [0; 3]
+  offset[axis] = length
+  offset
+}
+
+test "any one axis of three can set the error, or be too far for a float" {
+  axis = each(0..3)
+  frame = Frame<3, F32>.new(home_in_space, 0.01)
+
+  // F32s are 2^7 apart from 2^30 up, and the other two axes are exact.
+  local = frame.local(Position.from_ints(along(axis, (1 << 30) + 1))) else panic("2^30 is an F32")
+  expect frame.position(local.at) == Position.from_ints(along(axis, 1 << 30))
+  expect local.error == 64.0
+  expect frame.local(Position.from_ints(along(axis, 1)).scaled(128)) is none
+}
+
+test "a pan along any one axis of three makes a frame ask" {
+  (axis, direction) = (each(0..3), each(1, -1))
+  frame = Frame<3, F32>.new(home_in_space, 0.125)
+  limit = (1 << 20) - 1000
+  expect check_fine_or_asks(frame, moved(home_in_space, along(axis, direction * (limit - 1)), 0, 0))
+  expect frame.needs_recentering(moved(home_in_space, along(axis, direction * limit), 0, 0))
+}
 
 test "floats that were kept are drawn in a view that has zoomed in or out" {
   (zoom, scale, pixels) = each((3, 8.0, [592.0, -96.0]), (-3, 0.125, [9.25, -1.5]))

@@ -66,6 +66,13 @@ pub fn exact_float(x: F64) -> Integer {
   if x < 0.0 { size.neg() } else { size }
 }
 
-pub fn built_point(digits: (Digits, Digits)) -> Position<2> {
-  Position { axes: [built(digits.0), built(digits.1)] }
+// Returns the first n values, so that one drawn input serves for several numbers of axes.
+pub fn on_axes<n, T: Copy>(values: [T]) -> [T; n] {
+  var axes = [values[0]; n]
+  for i in 0..n { axes[i] = values[i] }
+  axes
+}
+
+pub fn built_point<n>(digits: [Digits]) -> Position<n> {
+  Position { axes: on_axes<n, Coordinate>(digits.map(built)) }
 }

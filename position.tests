@@ -1,11 +1,7 @@
 import ./model { Digits, NearPower, built_point, times_power, value_of }
 
-test "each axis agrees with big integers" (
-  a: (Digits, Digits),
-  b: (Digits, Digits),
-  power: NearPower,
-) {
-  (p, q) = (built_point(a), built_point(b))
+test "each axis agrees with big integers" (a: [Digits; 2], b: [Digits; 2], power: NearPower) {
+  (p, q) = (built_point<2>(a), built_point<2>(b))
   for i in 0..2 {
     (x, y) = (value_of(p.axes[i]), value_of(q.axes[i]))
     expect value_of(p.plus(q).axes[i]) == x.add(y)
@@ -17,13 +13,13 @@ test "each axis agrees with big integers" (
 }
 
 test "an offset is taken back exactly, at any distance or depth" (
-  a: (Digits, Digits),
-  b: (Digits, Digits),
+  a: [Digits; 2],
+  b: [Digits; 2],
   distance: i32,
   depth: i32,
 ) {
-  start = built_point(a).scaled(Int(distance) << 30)
-  offset = built_point(b).scaled(Int(depth) << 30)
+  start = built_point<2>(a).scaled(Int(distance) << 30)
+  offset = built_point<2>(b).scaled(Int(depth) << 30)
   expect start.plus(offset).minus(offset) == start
   expect (start.plus(offset) == start) == (offset == Position.origin())
 }

@@ -1,22 +1,22 @@
 import big { Integer }
 import ./model { Digits, NearPower, built_point, times_power, value_of }
 
-type Move = pan((Digits, Digits)) | zoom(NearPower, (Digits, Digits))
+type Move = pan([Digits; 2]) | zoom(NearPower, [Digits; 2])
 type Moves = List<Move> where it.size <= 6
 
 fn Move.transform(self) -> Transform<2> {
   match self {
-    :pan(offset) => Transform.panning(built_point(offset))
-    :zoom(power, about) => Transform.zooming(power, built_point(about))
+    :pan(offset) => Transform.panning(built_point<2>(offset))
+    :zoom(power, about) => Transform.zooming(power, built_point<2>(about))
   }
 }
 
 // What a move does to one axis of a point, in big integers.
 fn Move.moved(self, x: Integer, axis: Int) -> Integer {
   match self {
-    :pan(offset) => x.add(value_of(built_point(offset).axes[axis]))
+    :pan(offset) => x.add(value_of(built_point<2>(offset).axes[axis]))
     :zoom(power, about) => {
-      fixed = value_of(built_point(about).axes[axis])
+      fixed = value_of(built_point<2>(about).axes[axis])
       fixed.add(times_power(x.sub(fixed), power))
     }
   }
@@ -28,8 +28,8 @@ fn composed(moves: [Move]) -> Transform<2> {
   total
 }
 
-test "a composed transform does what its moves do in turn" (moves: Moves, start: (Digits, Digits)) {
-  point = built_point(start)
+test "a composed transform does what its moves do in turn" (moves: Moves, start: [Digits; 2]) {
+  point = built_point<2>(start)
   image = composed(moves).apply(point)
   for axis in 0..2 {
     var x = value_of(point.axes[axis])
@@ -38,8 +38,8 @@ test "a composed transform does what its moves do in turn" (moves: Moves, start:
   }
 }
 
-test "a transform is undone exactly" (moves: Moves, start: (Digits, Digits)) {
-  (camera, point) = (composed(moves), built_point(start))
+test "a transform is undone exactly" (moves: Moves, start: [Digits; 2]) {
+  (camera, point) = (composed(moves), built_point<2>(start))
   expect camera.unapply(camera.apply(point)) == point
   expect camera.inverse().apply(camera.apply(point)) == point
   expect camera.then(camera.inverse()) == Transform.identity()
