@@ -209,6 +209,78 @@ test "zooming in with a tiny tolerance asks before the subnormal floats are too 
   }
 }
 
+// Finds the widest view that a frame accepts after a zoom, and draws it, both as it is and with
+// most of its radius traded for a pan.
+fn check_widest<F: Precision + Float>(tolerance: F64, zoom: Int) {
+  start = View { ..home, radius: 0.0 }
+  frame = Frame<2, F>.new(start, tolerance)
+  zoomed = moved(start, [0, 0], 0, zoom)
+  radii = List.filled_by(2098, i => F64.max_value().ldexp(-i))
+  too_wide = radii.partition_point(radius => frame.needs_recentering(View { ..zoomed, radius }))
+  radius = radii.get(too_wide) else return
+  expect check_fine_or_asks(frame, View { ..zoomed, radius })
+
+  pan = Transform.panning(Position.from_floats([0.7 * radius, -0.6 * radius]))
+  expect check_fine_or_asks(frame, View { camera: zoomed.camera.then(pan), radius: radius / 4.0 })
+}
+
+test "the widest view that a frame accepts is drawn well, whatever the tolerance and zoom" {
+  for zoom in [-160, -126, -30, 0, 30, 126, 160] {
+    for tolerance in [1e-37, 0.3, 1e30, 1e300] { check_widest<F32>(tolerance, zoom) }
+  }
+
+  for zoom in [-1080, -1022, -60, 0, 60, 1022, 1080] {
+    for tolerance in [1e-307, 0.3, F64.max_value()] { check_widest<F64>(tolerance, zoom) }
+  }
+}
+
+fn asks<F: Precision>(tolerance: F64, zoom: Int, radius: F64) -> Bool {
+  frame = Frame<2, F>.new(View { ..home, radius: 0.0 }, tolerance)
+  frame.needs_recentering(moved(View { ..home, radius }, [0, 0], 0, zoom))
+}
+
+// The normal floats start at 2^-range.
+fn check_limits<F: Precision>(range: Int) {
+  loosest = F64.max_value()
+  for direction in [1, -1] {
+    expect not asks<F>(loosest, direction * range, 0.0)
+    expect asks<F>(loosest, direction * (range + 1), 0.0)
+  }
+
+  // The view's edge has to be under 2^range, both in the frame and on the screen.
+  for (zoom, edge) in [(-5, 1.0.ldexp(range - 5)), (5, 1.0.ldexp(range))] {
+    expect not asks<F>(loosest, zoom, edge.nextafter(0.0))
+    expect asks<F>(loosest, zoom, edge)
+  }
+
+  // Half of the tolerance has to be a normal float in both.
+  tightest = 2.0.ldexp(-range)
+  expect asks<F>(tightest.nextafter(0.0), 0, 0.0) fails TooCoarse { .. }
+  expect not asks<F>(tightest, -5, 0.0) and not asks<F>(tightest, 0, 0.0)
+  expect asks<F>(tightest, 1, 0.0)
+}
+
+test "a frame keeps going until its floats are near overflow or underflow" {
+  check_limits<F32>(126)
+  check_limits<F64>(1022)
+}
+
+test "a fraction of a unit in the radius counts, as it has to in clip space" {
+  // F32s under 2 are at most 2^-23 apart, which is half of the tolerance.
+  view = View { ..home, radius: 1.75 }
+  frame = Frame<2, F32>.new(view, 1.0.ldexp(-22))
+  expect check_fine_or_asks(frame, moved(view, [255, 0], -10, 0))
+  expect frame.needs_recentering(moved(view, [256, 0], -10, 0))
+}
+
+test "recentering moves a frame that wasn't asking, and keeps its tolerance" {
+  var frame = Frame<3, F32>.new(home_in_space, 0.01)
+  view = moved(home_in_space, [1, 2, 3], 0, 1)
+  expect not frame.needs_recentering(view)
+  frame.recenter(view)
+  expect frame.camera == view.camera and frame.tolerance == 0.01
+}
+
 test "a tolerance that no centering can meet is refused" {
   expect Frame<2, F32>.new(home, 1e-5) fails TooCoarse { .. }
   expect Frame<2, F32>.new(View { ..home, radius: 0.0 }, 1e-50) fails TooCoarse { .. }
