@@ -304,6 +304,19 @@ test "a position beyond the floats' range has none" {
   expect Frame<2, F32>.new(home, 0.01).local(Position.from_ints([0, 1]).scaled(128)) is none
 }
 
+test "floats that aren't finite stand for no position" {
+  var at = [F32(1); 3]
+  at[each(0..3)] = each(F32.infinity(), -F32.infinity(), F32.nan())
+  expect Frame<3, F32>.new(home_in_space, 0.01).position(at) fails NotFinite {}
+}
+
+test "a radius may be 0, a tolerance may not, and neither may be negative or infinite" {
+  expect Radius.of(0.0) is not none and Tolerance.of(5e-324) is not none
+  expect Tolerance.of(0.0) is none
+  bad = each(-5e-324, F64.infinity(), F64.nan())
+  expect Radius.of(bad) is none and Tolerance.of(bad) is none
+}
+
 type Place = Int where -(1 << 30) <= it <= 1 << 30
 
 // The tolerance is the least that a frame accepts for this radius, and the pan leaves the view's

@@ -23,6 +23,22 @@ test "a term that's too large is refused" {
   expect Coordinate.parse(each("9223372036854775808", "2^99999999999999999999")) is none
 }
 
+test "an exponent is read up to 2^66, either way" {
+  sign = each("", "-")
+  expect rewritten("2^{sign}73786976294838206464") == "2^{sign}73786976294838206464"
+  expect rewritten("2^{sign}73786976294838206465") is none
+}
+
+test "a coordinate of many pieces is read back" {
+  var x = Coordinate.zero()
+  for i in 1..=301 {
+    x = x.plus(Coordinate.from_int(2 * i - 301).shifted(128 * (i - 150)))
+  }
+
+  expect x.pieces.size == 301
+  expect Coordinate.parse("{x}") == x
+}
+
 test "a sum is read as its value" {
   found = Coordinate.parse("-3*2^70 + 5 - 2^-2") else panic("it is a sum")
   expect value_of(found) == exact(-3, 70).add(exact(5)).sub(exact(1, -2))

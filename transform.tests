@@ -64,7 +64,36 @@ test "a zoom whose exponent leaves an Int is refused" {
   expect Transform.zooming(Int.min_value(), Position<2>.origin()) fails OutOfRange {}
 }
 
+test "the lowest zoom is refused only where its opposite is needed" {
+  (origin, still) = (Position<2>.origin(), Transform<2>.identity())
+  widest = Transform { center: origin, zoom: Int.min_value() }
+  expect widest.inverse() fails OutOfRange {}
+  expect widest.unapply(origin) fails OutOfRange {}
+  expect widest.then(still) fails OutOfRange {}
+  expect still.then(widest) == widest
+
+  point = Position.from_ints([1, -3])
+  expect widest.apply(point) == point.scaled(Int.min_value())
+}
+
 test "a camera is saved and read back" (moves: Moves) {
   camera = composed(moves)
   expect json.decode<Transform<2>>(json.encode(camera)) == camera
+  expect bytes.try_decode<Transform<2>>(bytes.encode(camera)) == camera
+}
+
+test "so is one in three dimensions, with a zoom that an F64 can't hold" {
+  zoom = each(Int.min_value() + 1, (1 << 53) + 1, Int.max_value())
+  camera = Transform { center: Position.from_ints([1, 0, -3]).scaled(zoom), zoom }
+  expect json.decode<Transform<3>>(json.encode(camera)) == camera
+  expect bytes.try_decode<Transform<3>>(bytes.encode(camera)) == camera
+}
+
+test "equal transforms are one key in a Map, and so are equal coordinates" {
+  pointer = Position.from_ints([3, 5])
+  at_once = Transform.zooming(70, pointer)
+  in_turn = Transform.zooming(100, pointer).then(Transform.zooming(-30, pointer))
+  cameras = [at_once, in_turn, Transform<2>.identity()]
+  expect Map.of(cameras, camera => (camera, 0)).size == 2
+  expect Map.of(cameras, camera => (camera.center.axes[0], 0)).size == 2
 }
