@@ -28,6 +28,8 @@
 - A tie rounds to the even float. The error is 0 only if the floats are exact.
 - A coordinate's text has one term for each piece, and pieces may be negative, so 1.5 prints as
   `2 - 2^-1`. `parse` takes terms in any order, and needs spaces around each + and -. It refuses
-  decimal points, a whole number above 2^63 - 1, and an exponent beyond 2^66 either way.
+  decimal points, a whole number above 2^63 - 1, and an exponent beyond 2^66 either way, whether in
+  a term or in the sum as it would be written. No zoom gets near that, but a sum or a midpoint of
+  coordinates that were read at that limit can pass it, and is then written but not read back.
 - A zoom's exponent has to have an opposite, so the lowest Int is refused by `zooming`, `inverse`,
   `unapply` and the left side of `then`.

@@ -23,10 +23,13 @@ internal fn written(pieces: [Piece]) -> Text {
 fn written_term(piece: Piece) -> Text {
   if piece.level == 0 and piece.digit != Int.min_value() { return "{piece.digit.abs()}" }
 
-  zeros = piece.digit.trailing_zeros()
-  odd = (piece.digit >> zeros).abs()
-  exponent = i128(piece.level) * bits_per_level + zeros
+  odd = (piece.digit >> piece.digit.trailing_zeros()).abs()
+  exponent = written_exponent(piece)
   if odd == 1 { "2^{exponent}" } else { "{odd}*2^{exponent}" }
+}
+
+fn written_exponent(piece: Piece) -> i128 {
+  i128(piece.level) * bits_per_level + piece.digit.trailing_zeros()
 }
 
 // The terms may come in any order, and may overlap.
@@ -45,7 +48,11 @@ internal fn parsed(text: Str) -> Coordinate? {
     }
   }
 
-  sum(terms)
+  // Terms can add up to a higher exponent than any of them had. If that were accepted, a file could
+  // be loaded and saved, and then not load again.
+  total = sum(terms)
+  if total.pieces.last() is some(top) and Power.of(written_exponent(top)) is none { return none }
+  total
 }
 
 fn parsed_term(word: Str) -> Coordinate? {

@@ -29,6 +29,12 @@ test "an exponent is read up to 2^66, either way" {
   expect rewritten("2^{sign}73786976294838206465") is none
 }
 
+test "a sum that carries past that exponent is refused, since it couldn't be read again" {
+  top = "2^73786976294838206464"
+  expect rewritten("2*{top}") is none and rewritten("{top} + {top} + 1") is none
+  expect rewritten("2*{top} + {top}") == "3*{top}"
+}
+
 test "a coordinate of many pieces is read back" {
   var x = Coordinate.zero()
   for i in 1..=301 {
