@@ -3,7 +3,7 @@
 // A digit is any Int, so it may be negative. That keeps a number such as 2^1000 - 1 down to two
 // pieces, where unsigned digits would fill the gap with ones. There are still just 2^64 digits to
 // choose from, so there is just one way to write each number.
-import ./meaning { is_rising, total, two_to }
+import ./meaning { decoded_f64, is_rising, total, two_to }
 import ./notation
 import ./rounding { rounded_difference }
 
@@ -76,19 +76,37 @@ pub fn Coordinate.from_int(whole: Int) -> Coordinate {
   Coordinate { pieces: [piece] }
 }
 
-internal fn Coordinate.power_of_two(power: Power) -> Coordinate {
-  claim result.exact() == two_to(power)
+// Returns whole * 2^power.
+internal fn Coordinate.times_power(whole: Int, power: Power) -> Coordinate {
+  claim result.exact() == whole * two_to(power) and result.pieces.size <= 2
 
-  one = Coordinate { pieces: [Piece { level: 0, digit: 1 }] }
-  one.shifted(power)
+  unscaled = Coordinate.from_int(whole)
+  prove unscaled.exact_scaled(power) == whole * two_to(power) by {
+    unfold total(unscaled.pieces, power) 2
+  }
+
+  unscaled.shifted(power)
 }
 
 // Takes the float's exact value, so 0.1 is the F64 nearest to a tenth, and -0.0 is zero.
 pub fn Coordinate.from_float(x: F64) -> Coordinate fails NotFinite {
+  claim succeeds == x.is_finite()
+  claim if succeeds {
+    result.exact() == decoded_f64(x).exact() and result.pieces.size <= 2
+  }
+
   if not x.is_finite() { fail NotFinite {} }
-  (fraction, exponent) = x.frexp()
-  whole = fraction.ldexp(53).to_int() else panic("a finite F64 has 53 significant bits")
-  Coordinate.from_int(whole).shifted(exponent - 53)
+
+  // This reads the bits, because a proof can't follow a float's conversion to an Int.
+  bits = x.bits()
+  (exponent, fraction) = (Int((bits >> 52) & 0x7ff), Int(bits & 0xf_ffff_ffff_ffff))
+  (size, power) = if exponent == 0 {
+    (fraction, -1074)
+  } else {
+    (fraction + (1 << 52), exponent - 1075)
+  }
+
+  Coordinate.times_power(if bits >> 63 == 1 { -size } else { size }, power)
 }
 
 // Reads a sum such as "3*2^500 - 7 + 2^-90", with spaces around each + and -.

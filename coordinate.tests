@@ -91,6 +91,12 @@ test "a finite float keeps its exact value, and comes back" (bits: u64) {
   expect Coordinate.from_float(x).to_float() == x
 }
 
+// The code, the claims and the model all read a float's bits, and this doesn't.
+test "a float has the value that the processor gave it" (whole: i32, power: NearPower) {
+  expect Coordinate.from_float(F64(whole).ldexp(power)) == Coordinate.from_int(whole).scaled(power)
+  expect Coordinate.from_float(F64(whole) * 5e-324) == Coordinate.from_int(whole).scaled(-1074)
+}
+
 test "the extreme floats come back" {
   x = each(0.0, 5e-324, F64.smallest_normal(), 0.1, 0.5, F64.max_value()) * each(1.0, -1.0)
   expect value_of(Coordinate.from_float(x)) == exact_float(x)

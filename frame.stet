@@ -1,6 +1,6 @@
 // Turns the positions near a camera into ordinary floats.
 import ./coordinate { Coordinate, NotFinite, OutOfRange }
-import ./meaning { distance, two_to }
+import ./meaning { decoded_f64, distance, two_to }
 import ./position { Position }
 import ./rounding { Precision, rounded_difference }
 import ./transform { Transform }
@@ -14,8 +14,12 @@ pub data View<n> { camera: Transform<n>, radius: Radius }
 
 // The view's radius in the world's units.
 internal fn View.world_radius<n>(self) -> Coordinate {
+  claim result.exact_scaled(@camera.zoom) == decoded_f64(@radius).exact()
+
   radius = Coordinate.from_float(@radius) catch _ { panic("a Radius is finite") }
-  radius.shifted(-i128(@camera.zoom))
+  in_world = radius.shifted(-i128(@camera.zoom))
+  proof meaning.sum_scales(in_world.pieces, [], radius.pieces, -@camera.zoom, @camera.zoom)
+  in_world
 }
 
 // A frame's floats are screen coordinates for the camera that it was last centered on. They stay
@@ -96,7 +100,7 @@ pub fn Frame.needs_recentering<n, F: Precision>(self, view: View<n>) -> Bool {
     })
 
   reach = @reach(view.camera.zoom) else return true
-  room = Coordinate.power_of_two(i128(reach) - view.camera.zoom).minus(view.world_radius())
+  room = Coordinate.times_power(1, i128(reach) - view.camera.zoom).minus(view.world_radius())
   for i in 0..n {
     drift = view.camera.center.axes[i].minus(@camera.center.axes[i]).abs()
     if drift.compare(room) >= 0 { return true }

@@ -1,4 +1,4 @@
-// What a list of pieces stands for, in the terms that the claims use. None of this is compiled.
+// What pieces and floats stand for, in the terms that the claims use. None of this is compiled.
 //
 // A proof has whole numbers of any size but no fractions, so it counts in grains of 2^-(2^70).
 // That's finer than any piece can be, even under any zoom, so every coordinate is a whole number of
@@ -19,6 +19,24 @@ pub spec fn total(pieces: [Piece], power: Int) -> Int {
   if pieces.size == 0 { return 0 }
   top = pieces[pieces.size - 1]
   total(pieces[..pieces.size - 1], power) + top.digit * two_to(64 * top.level + power)
+}
+
+// A float's bits, as IEEE 754 reads them. A finite one is count * 2^spacing, and the next float
+// outward is 2^spacing further.
+pub spec data Decoded { count: Int, spacing: Int, is_finite: Bool }
+
+pub spec fn Decoded.exact(self) -> Int { @count * two_to(@spacing) }
+pub spec fn Decoded.exact_scaled(self, power: Int) -> Int { @count * two_to(@spacing + power) }
+
+pub spec fn decoded_f64(x: F64) -> Decoded {
+  bits = x.bits()
+  (exponent, fraction) = (bits / (1 << 52) % 2048, bits % (1 << 52))
+  size = if exponent == 0 { fraction } else { fraction + (1 << 52) }
+  Decoded {
+    count: if bits >= 1 << 63 { -size } else { size },
+    spacing: max(exponent, 1) - 1075,
+    is_finite: exponent < 2047,
+  }
 }
 
 pub spec fn is_rising(pieces: [Piece]) -> Bool {

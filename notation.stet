@@ -65,7 +65,7 @@ fn parsed_term(word: Str) -> Coordinate? {
 // a little past the limit on scaling, and it still has to be read back.
 fn times_power(whole: Int, exponent_text: Str) -> Coordinate? {
   exponent = i128.parse(exponent_text) catch _ { return none }
-  Coordinate.from_int(whole).shifted(try Power.of(exponent))
+  Coordinate.times_power(whole, try Power.of(exponent))
 }
 
 // Adds in pairs, since adding each term to one total would take quadratic time on a long text.
