@@ -2,7 +2,7 @@
 import ./coordinate { Coordinate, NotFinite, OutOfRange }
 import ./meaning { decoded_f64, distance, two_to }
 import ./position { Position }
-import ./rounding { Precision, rounded_difference }
+import ./rounding { Precision, is_within, power_of_two, rounded_difference }
 import ./transform { Transform }
 
 // These are in the screen's units, such as pixels.
@@ -72,9 +72,22 @@ pub fn Frame.recenter<n, F: Precision>(edit self, view: View<n>) fails TooCoarse
 // Returns the floats nearest to a position, or none if it's too far away for them, which can't
 // happen within a view that needs no recentering.
 pub fn Frame.local<n, F: Precision>(self, position: Position<n>) -> Local<n, F>? {
-  var local = Local<n, F> { at: [F.from_exact(0.0); n], error: 0.0 }
+  claim if result is some(local) {
+    every i in 0..n {
+      is_within(local.at[i], @camera.image(position, i), local.error)
+    }
+  }
+
+  var local = Local<n, F> { at: [F.from_low_bits(0); n], error: 0.0 }
   for i in 0..n {
+    invariant decoded_f64(local.error).is_finite and decoded_f64(local.error).count >= 0
+    invariant every done in 0..i {
+      is_within(local.at[done], @camera.image(position, done), local.error)
+    }
+
     rounded = try rounded_difference<F>(position.axes[i], @camera.center.axes[i], @camera.zoom)
+    proof meaning.floats_are_ordered(local.error, rounded.error)
+    proof meaning.floats_are_ordered(rounded.error, local.error)
     local.at[i] = rounded.value
     local.error = max(local.error, rounded.error)
   }
@@ -114,7 +127,7 @@ pub fn Frame.placement<n, F: Precision>(self, view: View<n>) -> Placement<n, F>?
   if @needs_recentering(view) { return none }
 
   center = @local(view.camera.center) else panic("a view's center is within the frame's reach")
-  Placement { center: center.at, scale: F.from_exact(1.0.ldexp(view.camera.zoom - @camera.zoom)) }
+  Placement { center: center.at, scale: power_of_two<F>(view.camera.zoom - @camera.zoom) }
 }
 
 // On a screen with this zoom, the floats are good out to 2^reach from the frame's center. Returns

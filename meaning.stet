@@ -39,6 +39,17 @@ pub spec fn decoded_f64(x: F64) -> Decoded {
   }
 }
 
+pub spec fn decoded_f32(x: F32) -> Decoded {
+  bits = x.bits()
+  (exponent, fraction) = (bits / (1 << 23) % 256, bits % (1 << 23))
+  size = if exponent == 0 { fraction } else { fraction + (1 << 23) }
+  Decoded {
+    count: if bits >= 1 << 31 { -size } else { size },
+    spacing: max(exponent, 1) - 150,
+    is_finite: exponent < 255,
+  }
+}
+
 pub spec fn is_rising(pieces: [Piece]) -> Bool {
   every j in 0..pieces.size {
     every i in 0..j { pieces[i].level < pieces[j].level }
@@ -76,11 +87,50 @@ pub proof fn total_scales(pieces: [Piece], power: Int, n: Int) {
   }
 }
 
+// Says that `scaled` is value * 2^power, with no fractions. `pow2` of a negative number is 1.
+pub spec fn is_scaled(scaled: Int, value: Int, power: Int) -> Bool {
+  scaled * pow2(-power) == value * pow2(power)
+}
+
+pub proof fn total_is_scaled(pieces: [Piece], power: Int, n: Int) {
+  require power.abs() <= 1 << 68, n.abs() <= 1 << 68
+  claim is_scaled(total(pieces, power + n), total(pieces, power), n)
+
+  if n >= 0 { total_scales(pieces, power, n) } else { total_scales(pieces, power + n, -n) }
+}
+
+pub proof fn two_to_is_scaled(exponent: Int, n: Int) {
+  require exponent >= -(1 << 69), n >= -(1 << 69)
+  claim is_scaled(two_to(exponent + n), two_to(exponent), n)
+
+  if n >= 0 { exponents_add(exponent, n) } else { exponents_add(exponent + n, -n) }
+}
+
+// Scaling doesn't change a sign, so it keeps any comparison.
+pub proof fn sign_is_kept(scaled: Int, value: Int, power: Int) {
+  require is_scaled(scaled, value, power)
+  claim sign(scaled) == sign(value)
+}
+
 pub proof fn two_to_grows(low: Int, high: Int) {
   require low <= high
   claim two_to(low) <= two_to(high)
 
   pow2_grows(low + (1 << 70), high + (1 << 70))
+}
+
+// Floats that aren't negative compare as their values do.
+pub proof fn floats_are_ordered(x: F64, y: F64) {
+  spec (low, high) = (decoded_f64(x), decoded_f64(y))
+
+  require low.is_finite, high.is_finite, low.count >= 0, high.count >= 0
+
+  claim if x <= y { low.exact() <= high.exact() }
+
+  if low.spacing < high.spacing {
+    exponents_add(low.spacing, 1)
+    two_to_grows(low.spacing + 1, high.spacing)
+  }
 }
 
 pub spec fn is_below(pieces: [Piece], level: Int) -> Bool {

@@ -138,5 +138,6 @@ fn use_each_rule<n>(view: View<n>, point: Position<n>) {
 fn use_frame_rules<n, F: Precision>(view: View<n>, point: Position<n>) {
   var frame = Frame<n, F>.new(view, 1.0)
   frame.recenter(view)
+  _ = frame.local(point)
   _ = spacing_in_view(frame, view, point, 0)
 }

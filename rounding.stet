@@ -3,7 +3,7 @@
 import ./coordinate {
   Coordinate, Piece, Power, base, bits_per_level, compare_pieces, level_limit, top_digit, top_level,
 }
-import ./meaning { distance, is_below, is_rising, total, two_to }
+import ./meaning { Decoded, decoded_f32, decoded_f64, distance, is_below, is_rising, total, two_to }
 
 // A float type that coordinates can be rounded to.
 pub trait Precision: Plain + Number {
@@ -12,24 +12,72 @@ pub trait Precision: Plain + Number {
   // The normal floats are those from 2^-exponent_range to just under 2^(exponent_range + 2).
   const exponent_range: Int
 
-  // Converts a number that this type can hold exactly.
-  from_exact(x: F64) -> Self uses nothing
+  const sign_bit: u64
+
+  // Returns the float whose bit pattern is the low end of this word.
+  from_low_bits(bits: u64) -> Self uses nothing
+
+  spec decoded(x: Self) -> Decoded
 }
 
 pub F32 is Precision {
   significand_bits = 24
   exponent_range = 126
-  fn from_exact(x: F64) -> F32 { F32(x) }
+  sign_bit = 1 << 31
+  fn from_low_bits(bits: u64) -> F32 { F32.from_bits(u32.wrap(bits)) }
+  spec fn decoded(x: F32) -> Decoded { decoded_f32(x) }
 }
 
 pub F64 is Precision {
   significand_bits = 53
   exponent_range = 1022
-  fn from_exact(x: F64) -> F64 { x }
+  sign_bit = 1 << 63
+  fn from_low_bits(bits: u64) -> F64 { F64.from_bits(bits) }
+  spec fn decoded(x: F64) -> Decoded { decoded_f64(x) }
+}
+
+// The smallest floats are 2 to this power apart.
+fn subnormal_spacing<F: Precision>() -> Int { 1 - F.exponent_range - F.significand_bits }
+
+// Returns count * 2^spacing. It's built from bits, because a proof can't follow a conversion.
+fn float_from<F: Precision>(count: Int, spacing: Int) -> F {
+  spec full = 1 << F.significand_bits
+  spec float = F.decoded(result)
+
+  proved require -full <= count <= full, spacing >= subnormal_spacing<F>()
+  proved require spacing == subnormal_spacing<F>() or 2 * distance(count, 0) >= full
+  proved require spacing + distance(count, 0) / full + F.significand_bits <= F.exponent_range + 2
+  claim float.is_finite
+  claim if distance(count, 0) < full {
+    float.count == count and float.spacing == spacing
+  } else {
+    2 * float.count == count and float.spacing == spacing + 1
+  }
+
+  // The count's top bit isn't stored. It carries into the exponent, which a subnormal leaves at 0.
+  exponent = spacing - subnormal_spacing<F>()
+  magnitude = u64((exponent << (F.significand_bits - 1)) + count.abs())
+  F.from_low_bits(if count < 0 { magnitude + F.sign_bit } else { magnitude })
+}
+
+internal fn power_of_two<F: Precision>(power: Int) -> F {
+  proved require subnormal_spacing<F>() <= power <= F.exponent_range
+  claim F.decoded(result).is_finite and F.decoded(result).exact() == two_to(power)
+
+  spacing = max(power - F.significand_bits + 1, subnormal_spacing<F>())
+  proof meaning.exponents_add(spacing, power - spacing)
+  proof pow2_is_shift(power - spacing)
+  float_from<F>(1 << (power - spacing), spacing)
 }
 
 // The true number is at most `error` away from `value`. The error is 0 only if they're equal.
 internal data Rounded<F> { value: F, error: F64 }
+
+// For claims: a float and its error bound are finite, and the bound is true.
+pub spec fn is_within<F: Precision>(value: F, truth: Int, error: F64) -> Bool {
+  (float, bound) = (F.decoded(value), decoded_f64(error))
+  float.is_finite and bound.is_finite and distance(float.exact(), truth) <= bound.exact()
+}
 
 // Returns the float nearest to (a - b) * 2^zoom, with ties going to the even one, or none if that's
 // too large for F.
@@ -38,26 +86,57 @@ internal fn rounded_difference<F: Precision>(
   b: Coordinate,
   zoom: Int,
 ) -> Rounded<F>? {
+  spec truth = a.exact_scaled(zoom) - b.exact_scaled(zoom)
+
+  claim if result is some(rounded) { is_within(rounded.value, truth, rounded.error) }
+
   nearest = nearest_float<F>(a, b, zoom)
   power = nearest.spacing + zoom
   if power + nearest.count.abs().bit_width() > F.exponent_range + 2 { return none }
 
+  // Half of the finest step can't be written as an F64, so no error bound is smaller than that
+  // step.
+  half_step = max(Int(power) - 1, subnormal_spacing<F64>())
+  proof meaning.exponents_add(power - 1, 1)
   Rounded {
-    value: F.from_exact(F64(nearest.count).ldexp(Int(power))),
-    error: if nearest.is_exact { 0.0 } else { 1.0.ldexp(max(Int(power) - 1, finest_f64_power)) },
+    value: float_from<F>(nearest.count, Int(power)),
+    error: if nearest.is_exact { 0.0 } else { power_of_two<F64>(half_step) },
   }
 }
-
-// Half of this can't be written as an F64, so no error bound is smaller.
-const finest_f64_power = -1074
 
 // The number count * 2^spacing, in the world's units.
 internal data Nearest { count: Int, spacing: i128, is_exact: Bool }
 
 // The float that `rounded_difference` returns, still in integers, and with no limit on its size.
 internal fn nearest_float<F: Precision>(a: Coordinate, b: Coordinate, zoom: Int) -> Nearest {
-  subnormal_spacing = 1 - F.exponent_range - F.significand_bits
-  nearest_difference(a, b, F.significand_bits, i128(subnormal_spacing) - zoom)
+  spec truth = a.exact_scaled(zoom) - b.exact_scaled(zoom)
+  spec step = two_to(result.spacing + zoom)
+
+  claim 2 * distance(truth, result.count * step) <= step
+  claim if result.is_exact { truth == result.count * step }
+  claim distance(result.count, 0) <= 1 << F.significand_bits
+  claim result.spacing + zoom >= subnormal_spacing<F>()
+  claim if result.spacing + zoom > subnormal_spacing<F>() {
+    2 * distance(truth, 0) >= (1 << F.significand_bits) * step
+      and 2 * distance(result.count, 0) >= 1 << F.significand_bits
+  }
+
+  nearest = nearest_difference(a, b, F.significand_bits, i128(subnormal_spacing<F>()) - zoom)
+
+  // The rounding was done in the world's units, and a zoom keeps each comparison.
+  proof {
+    full = 1 << F.significand_bits
+    pow2_is_shift(F.significand_bits)
+    pow2_is_shift(F.significand_bits - 1)
+    meaning.exponents_add(nearest.spacing, F.significand_bits - 1)
+    half_steps_zoom(a, b, 2 * nearest.count - 1, nearest.spacing, zoom)
+    half_steps_zoom(a, b, 2 * nearest.count, nearest.spacing, zoom)
+    half_steps_zoom(a, b, 2 * nearest.count + 1, nearest.spacing, zoom)
+    half_steps_zoom(a, b, full, nearest.spacing, zoom)
+    half_steps_zoom(a, b, -full, nearest.spacing, zoom)
+  }
+
+  nearest
 }
 
 type Bits = Int where 1 <= it <= 53
@@ -198,6 +277,21 @@ fn bit_width(magnitude: Magnitude) -> Int {
   prove 1 <= width <= 122 and (i128(1) << (width - 1)) <= magnitude < (i128(1) << width)
   proof pow2_is_shift(width - 1)
   width
+}
+
+// A difference compares with a number of half steps in the same way before and after a zoom.
+proof fn half_steps_zoom(a: Coordinate, b: Coordinate, halves: Int, spacing: Int, zoom: Int) {
+  spec before = 2 * (a.exact() - b.exact()) - halves * two_to(spacing)
+  spec after = 2 * (a.exact_scaled(zoom) - b.exact_scaled(zoom)) - halves * two_to(spacing + zoom)
+
+  require spacing >= -(1 << 66), zoom.abs() <= 1 << 66
+
+  claim meaning.sign(after) == meaning.sign(before)
+
+  meaning.total_is_scaled(a.pieces, 0, zoom)
+  meaning.total_is_scaled(b.pieces, 0, zoom)
+  meaning.two_to_is_scaled(spacing, zoom)
+  meaning.sign_is_kept(after, before, zoom)
 }
 
 // Rounding the halves rounds the true size too, provided that they're exact or clear of a tie.

@@ -40,6 +40,12 @@ test "so does a small difference of large numbers" (a: Digits, gap: Digits, zoom
   expect_rounded(built(a).plus(built(gap).shifted(-200)), built(a), zoom + 200)
 }
 
+test "a whole number rounds as the processor rounds it" (whole: Int, small: i32) {
+  expect Coordinate.from_int(whole).to_float() == F64(whole)
+  single = rounded_difference<F32>(Coordinate.from_int(small), Coordinate.zero(), 0)
+  expect single?.value == F32(F64(small))
+}
+
 test "a piece far below the last bit breaks a tie, and nothing else moves one" {
   // Each of these is halfway between two floats of one type or the other.
   tie = Coordinate.from_int(each((1 << 24) + 1, (1 << 24) + 3, (1 << 53) + 1, -(1 << 53) - 3))
