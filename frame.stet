@@ -2,7 +2,9 @@
 import ./coordinate { Coordinate, NotFinite, OutOfRange }
 import ./meaning { decoded_f64, distance, two_to }
 import ./position { Position }
-import ./rounding { Precision, is_within, power_of_two, rounded_difference }
+import ./rounding {
+  Precision, is_fine_for, is_in_range, is_within, power_of_two, rounded_difference,
+}
 import ./transform { Transform }
 
 // These are in the screen's units, such as pixels.
@@ -11,6 +13,20 @@ pub type Tolerance = F64 where it.is_finite() and it > 0.0
 
 // The points that the camera takes to within `radius` of the middle of the screen, on every axis.
 pub data View<n> { camera: Transform<n>, radius: Radius }
+
+// For claims: whether a point is in the view.
+pub spec fn View.shows<n>(self, point: Position<n>) -> Bool {
+  every i in 0..n {
+    distance(@camera.image(point, i), 0) <= decoded_f64(@radius).exact()
+  }
+}
+
+// For claims: on the screen, all of the view is less than `limit` from a point, on every axis.
+pub spec fn View.is_around<n>(self, point: Position<n>, limit: Int) -> Bool {
+  every i in 0..n {
+    distance(@camera.image(point, i), 0) + decoded_f64(@radius).exact() < limit
+  }
+}
 
 // The view's radius in the world's units.
 internal fn View.world_radius<n>(self) -> Coordinate {
@@ -69,6 +85,12 @@ pub fn Frame.recenter<n, F: Precision>(edit self, view: View<n>) fails TooCoarse
   self = Frame<n, F>.new(view, @tolerance)
 }
 
+// For claims: a position is under 2^reach on every axis of the frame, and the floats go that far.
+pub spec fn Frame.is_near<n, F: Precision>(self, position: Position<n>, reach: Int) -> Bool {
+  is_in_range<F>(reach)
+    and every i in 0..n { distance(@camera.image(position, i), 0) < two_to(reach) }
+}
+
 // Returns the floats nearest to a position, or none if it's too far away for them, which can't
 // happen within a view that needs no recentering.
 pub fn Frame.local<n, F: Precision>(self, position: Position<n>) -> Local<n, F>? {
@@ -78,11 +100,23 @@ pub fn Frame.local<n, F: Precision>(self, position: Position<n>) -> Local<n, F>?
     }
   }
 
+  claim every reach: Int {
+    if @is_near(position, reach) {
+      result is some(local) and every i in 0..n { is_fine_for(reach, local.at[i], local.error) }
+    }
+  }
+
   var local = Local<n, F> { at: [F.from_low_bits(0); n], error: 0.0 }
   for i in 0..n {
     invariant decoded_f64(local.error).is_finite and decoded_f64(local.error).count >= 0
     invariant every done in 0..i {
       is_within(local.at[done], @camera.image(position, done), local.error)
+    }
+
+    invariant every reach: Int {
+      if @is_near(position, reach) {
+        every axis in 0..n { is_fine_for(reach, local.at[axis], local.error) }
+      }
     }
 
     rounded = try rounded_difference<F>(position.axes[i], @camera.center.axes[i], @camera.zoom)
@@ -112,10 +146,21 @@ pub fn Frame.needs_recentering<n, F: Precision>(self, view: View<n>) -> Bool {
         < two_to(reach - view.camera.zoom)
     })
 
+  claim result
+    != (@reach(view.camera.zoom) is some(reach) and view.is_around(@camera.center, two_to(reach)))
+
   reach = @reach(view.camera.zoom) else return true
-  room = Coordinate.times_power(1, i128(reach) - view.camera.zoom).minus(view.world_radius())
+  radius = view.world_radius()
+  room = Coordinate.times_power(1, i128(reach) - view.camera.zoom).minus(radius)
   for i in 0..n {
     drift = view.camera.center.axes[i].minus(@camera.center.axes[i]).abs()
+    proof room_zooms(
+      @camera.center.axes[i],
+      view.camera.center.axes[i],
+      radius,
+      reach,
+      view.camera.zoom,
+    )
     if drift.compare(room) >= 0 { return true }
   }
 
@@ -133,15 +178,52 @@ pub fn Frame.placement<n, F: Precision>(self, view: View<n>) -> Placement<n, F>?
 // On a screen with this zoom, the floats are good out to 2^reach from the frame's center. Returns
 // none if they're no good anywhere.
 internal fn Frame.reach<n, F: Precision>(self, zoom: Int) -> Int? {
+  claim if result is some(reach) {
+    is_in_range<F>(reach - (zoom - @camera.zoom))
+      and two_to(reach - F.significand_bits + 1) <= decoded_f64(@tolerance).exact()
+  }
+
   range = F.exponent_range
   zoomed_by = try zoom.checked_sub(@camera.zoom)
   if not (-range <= zoomed_by <= range) { return none }
 
   // Floats may be 2^spacing apart, which is at most half of the tolerance. The other half is for
   // the rounding in drawing them.
-  spacing = @tolerance.frexp().1 - 2
+  spacing = exponent_of(@tolerance) - 1
 
   // They mustn't underflow or overflow, in the frame's units or in the screen's.
   if spacing < max(zoomed_by, 0) - range { return none }
-  min(spacing + F.significand_bits, min(zoomed_by, 0) + range)
+  reach = min(spacing + F.significand_bits, min(zoomed_by, 0) + range)
+  proof meaning.two_to_grows(reach - F.significand_bits + 1, spacing + 1)
+  reach
+}
+
+// Rounds a tolerance down to a power of two. Every subnormal gives -1023, which no frame can meet.
+fn exponent_of(tolerance: Tolerance) -> Int {
+  spec float = decoded_f64(tolerance)
+
+  claim -1023 <= result <= 1023 and float.exact() < two_to(result + 1)
+  claim result == -1023 or two_to(result) <= float.exact()
+
+  proof meaning.exponents_add(float.spacing, 52)
+  proof meaning.exponents_add(float.spacing, 53)
+  Int(tolerance.bits() >> 52) - 1023
+}
+
+// A view is within reach in the world's units just when it is in the screen's.
+proof fn room_zooms(a: Coordinate, b: Coordinate, radius: Coordinate, reach: Int, zoom: Int) {
+  spec (drift, zoomed_drift) = (a.exact() - b.exact(), a.exact_scaled(zoom) - b.exact_scaled(zoom))
+  spec room = two_to(reach - zoom) - radius.exact()
+  spec zoomed_room = two_to(reach) - radius.exact_scaled(zoom)
+
+  require reach.abs() <= 1 << 66, zoom.abs() <= 1 << 66
+
+  claim (-room < drift < room) == (-zoomed_room < zoomed_drift < zoomed_room)
+
+  meaning.total_is_scaled(a.pieces, 0, zoom)
+  meaning.total_is_scaled(b.pieces, 0, zoom)
+  meaning.total_is_scaled(radius.pieces, 0, zoom)
+  meaning.two_to_is_scaled(reach - zoom, zoom)
+  meaning.sign_is_kept(zoomed_room - zoomed_drift, room - drift, zoom)
+  meaning.sign_is_kept(zoomed_room + zoomed_drift, room + drift, zoom)
 }

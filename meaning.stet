@@ -112,6 +112,36 @@ pub proof fn sign_is_kept(scaled: Int, value: Int, power: Int) {
   claim sign(scaled) == sign(value)
 }
 
+pub proof fn distance_scales(a: [Piece], b: [Piece], power: Int, limit: Int, n: Int) {
+  spec gap = total(a, power) - total(b, power)
+  spec scaled_gap = total(a, power + n) - total(b, power + n)
+
+  require power.abs() <= 1 << 66, limit.abs() <= 1 << 66, n.abs() <= 1 << 66
+  require distance(gap, 0) < two_to(limit)
+
+  claim distance(scaled_gap, 0) < two_to(limit + n)
+
+  total_is_scaled(a, power, n)
+  total_is_scaled(b, power, n)
+  two_to_is_scaled(limit, n)
+  sign_is_kept(two_to(limit + n) - scaled_gap, two_to(limit) - gap, n)
+  sign_is_kept(two_to(limit + n) + scaled_gap, two_to(limit) + gap, n)
+}
+
+pub proof fn bound_scales(count: Int, spacing: Int, limit: Int, n: Int) {
+  spec slack = two_to(limit) - count * two_to(spacing)
+  spec scaled_slack = two_to(limit + n) - count * two_to(spacing + n)
+
+  require spacing.abs() <= 1 << 66, limit.abs() <= 1 << 66, n.abs() <= 1 << 66
+  require slack >= 0
+
+  claim scaled_slack >= 0
+
+  two_to_is_scaled(spacing, n)
+  two_to_is_scaled(limit, n)
+  sign_is_kept(scaled_slack, slack, n)
+}
+
 pub proof fn two_to_grows(low: Int, high: Int) {
   require low <= high
   claim two_to(low) <= two_to(high)

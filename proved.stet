@@ -1,7 +1,7 @@
 // The rules that span several calls. This file is only here for its proofs, and users can't import
 // it.
-import ./frame { Frame, View }
-import ./meaning { distance }
+import ./frame { Frame, Local, View }
+import ./meaning { decoded_f64, distance, two_to }
 import ./position { Position }
 import ./rounding { Precision, nearest_float }
 import ./transform { Transform }
@@ -118,6 +118,57 @@ pub fn spacing_in_view<n, F: Precision>(
   nearest.spacing + view.camera.zoom
 }
 
+// If a frame doesn't ask to be recentered, a point in view has floats. On the screen, their error
+// bound is at most a quarter of the tolerance, and the next float is no further than the tolerance.
+pub fn floats_in_view<n, F: Precision>(
+  frame: Frame<n, F>,
+  view: View<n>,
+  point: Position<n>,
+) -> Local<n, F>? {
+  spec zoomed_by = view.camera.zoom - frame.camera.zoom
+  spec tolerance = decoded_f64(frame.tolerance).exact()
+
+  claim if frame.needs_recentering(view) returns false and view.shows(point) {
+    result is some(local)
+      and 4 * decoded_f64(local.error).exact_scaled(zoomed_by) <= tolerance
+      and every i in 0..n {
+        two_to(F.decoded(local.at[i]).spacing + zoomed_by) <= tolerance
+      }
+  }
+
+  found = frame.local(point)
+  proof if frame.reach(view.camera.zoom) is some(reach)
+      and view.is_around(frame.camera.center, two_to(reach))
+      and view.shows(point) {
+    spacing = reach - F.significand_bits
+    prove every i in 0..n {
+      distance(frame.camera.image(point, i), 0) < two_to(reach - zoomed_by)
+    } by {
+      meaning.distance_scales(
+        point.axes[i].pieces,
+        frame.camera.center.axes[i].pieces,
+        view.camera.zoom,
+        reach,
+        -zoomed_by,
+      )
+    }
+
+    prove frame.is_near(point, reach - zoomed_by)
+    if found is some(local) {
+      error = decoded_f64(local.error)
+      meaning.bound_scales(error.count, error.spacing, spacing - zoomed_by - 1, zoomed_by)
+      meaning.exponents_add(spacing - 1, 2)
+      prove every i in 0..n {
+        two_to(F.decoded(local.at[i]).spacing + zoomed_by) <= two_to(spacing + 1)
+      } by {
+        meaning.two_to_grows(F.decoded(local.at[i]).spacing + zoomed_by, spacing + 1)
+      }
+    }
+  }
+
+  found
+}
+
 // Generic code is proved for the sizes that it's used with.
 pub fn in_two_and_three_dimensions(flat: View<2>, solid: View<3>) {
   use_each_rule(flat, flat.camera.center)
@@ -138,6 +189,6 @@ fn use_each_rule<n>(view: View<n>, point: Position<n>) {
 fn use_frame_rules<n, F: Precision>(view: View<n>, point: Position<n>) {
   var frame = Frame<n, F>.new(view, 1.0)
   frame.recenter(view)
-  _ = frame.local(point)
+  _ = floats_in_view(frame, view, point)
   _ = spacing_in_view(frame, view, point, 0)
 }

@@ -79,6 +79,18 @@ pub spec fn is_within<F: Precision>(value: F, truth: Int, error: F64) -> Bool {
   float.is_finite and bound.is_finite and distance(float.exact(), truth) <= bound.exact()
 }
 
+// For claims: floats out to 2^reach have all their bits, and are well short of overflow.
+pub spec fn is_in_range<F: Precision>(reach: Int) -> Bool {
+  F.significand_bits - F.exponent_range <= reach <= F.exponent_range
+}
+
+// For claims: a float and its error bound are as fine as they should be for a number under 2^reach.
+// The float may have been rounded up to 2^reach itself, where the next step is twice as long.
+pub spec fn is_fine_for<F: Precision>(reach: Int, value: F, error: F64) -> Bool {
+  spacing = reach - F.significand_bits
+  F.decoded(value).spacing <= spacing + 1 and decoded_f64(error).exact() <= two_to(spacing - 1)
+}
+
 // Returns the float nearest to (a - b) * 2^zoom, with ties going to the even one, or none if that's
 // too large for F.
 internal fn rounded_difference<F: Precision>(
@@ -89,15 +101,37 @@ internal fn rounded_difference<F: Precision>(
   spec truth = a.exact_scaled(zoom) - b.exact_scaled(zoom)
 
   claim if result is some(rounded) { is_within(rounded.value, truth, rounded.error) }
+  claim every reach: Int {
+    if is_in_range<F>(reach) and distance(truth, 0) < two_to(reach) {
+      result is some(rounded) and is_fine_for(reach, rounded.value, rounded.error)
+    }
+  }
 
   nearest = nearest_float<F>(a, b, zoom)
   power = nearest.spacing + zoom
+  prove every reach: Int {
+    if is_in_range<F>(reach) and distance(truth, 0) < two_to(reach) {
+      power <= reach - F.significand_bits
+    }
+  } by {
+    top = power + F.significand_bits - 1
+    pow2_is_shift(F.significand_bits - 1)
+    meaning.exponents_add(power, F.significand_bits - 1)
+    if reach <= top { meaning.two_to_grows(reach, top) }
+  }
+
   if power + nearest.count.abs().bit_width() > F.exponent_range + 2 { return none }
 
   // Half of the finest step can't be written as an F64, so no error bound is smaller than that
   // step.
   half_step = max(Int(power) - 1, subnormal_spacing<F64>())
   proof meaning.exponents_add(power - 1, 1)
+  prove every higher: Int {
+    if half_step <= higher { two_to(half_step) <= two_to(higher) }
+  } by {
+    if half_step <= higher { meaning.two_to_grows(half_step, higher) }
+  }
+
   Rounded {
     value: float_from<F>(nearest.count, Int(power)),
     error: if nearest.is_exact { 0.0 } else { power_of_two<F64>(half_step) },
