@@ -54,6 +54,8 @@ pub data Placement<n, F: Precision> { center: [F; n], scale: F }
 
 // For a point in the view, this is within the frame's tolerance of its true place.
 pub fn Placement.on_screen<n, F: Precision + Float>(self, at: [F; n]) -> [F; n] {
+  claim every i in 0..n { identical(result[i], (at[i] - @center[i]) * @scale) }
+
   var pixels = at
   for i in 0..n { pixels[i] = (at[i] - @center[i]) * @scale }
   pixels
@@ -169,6 +171,16 @@ pub fn Frame.needs_recentering<n, F: Precision>(self, view: View<n>) -> Bool {
 
 // Returns none exactly when the frame needs recentering, so a stale frame can't be drawn.
 pub fn Frame.placement<n, F: Precision>(self, view: View<n>) -> Placement<n, F>? {
+  claim (result is none) == @needs_recentering(view)
+  claim if result is some(placement) {
+    F.decoded(placement.scale).is_finite
+      and F.decoded(placement.scale).exact() == two_to(view.camera.zoom - @camera.zoom)
+  }
+
+  claim if result is some(placement) {
+    @local(view.camera.center) is some(center) and identical(placement.center, center.at)
+  }
+
   if @needs_recentering(view) { return none }
 
   center = @local(view.camera.center) else panic("a view's center is within the frame's reach")

@@ -142,6 +142,30 @@ pub proof fn bound_scales(count: Int, spacing: Int, limit: Int, n: Int) {
   sign_is_kept(scaled_slack, slack, n)
 }
 
+pub proof fn error_scales(
+  float: Decoded,
+  error: Decoded,
+  a: [Piece],
+  b: [Piece],
+  power: Int,
+  n: Int,
+) {
+  spec miss = float.exact() - (total(a, power) - total(b, power))
+  spec scaled_miss = float.exact_scaled(n) - (total(a, power + n) - total(b, power + n))
+
+  require float.spacing >= -1074, error.spacing >= -1074, power.abs() <= 1 << 66, n.abs() <= 1 << 66
+  require distance(miss, 0) <= error.exact()
+
+  claim distance(scaled_miss, 0) <= error.exact_scaled(n)
+
+  total_is_scaled(a, power, n)
+  total_is_scaled(b, power, n)
+  two_to_is_scaled(float.spacing, n)
+  two_to_is_scaled(error.spacing, n)
+  sign_is_kept(error.exact_scaled(n) - scaled_miss, error.exact() - miss, n)
+  sign_is_kept(error.exact_scaled(n) + scaled_miss, error.exact() + miss, n)
+}
+
 pub proof fn two_to_grows(low: Int, high: Int) {
   require low <= high
   claim two_to(low) <= two_to(high)

@@ -1,9 +1,9 @@
 // The rules that span several calls. This file is only here for its proofs, and users can't import
 // it.
-import ./frame { Frame, Local, View }
+import ./frame { Frame, Local, Placement, View }
 import ./meaning { decoded_f64, distance, two_to }
 import ./position { Position }
-import ./rounding { Precision, nearest_float }
+import ./rounding { Precision, is_within, nearest_float }
 import ./transform { Transform }
 
 pub proof fn equal_positions_have_one_form<n>(a: Position<n>, b: Position<n>) {
@@ -169,6 +169,56 @@ pub fn floats_in_view<n, F: Precision>(
   found
 }
 
+// In exact arithmetic, `(at - center) * scale` puts a point in view within half the tolerance of
+// its true place on the screen. That leaves the other half for the rounding in `on_screen`.
+pub fn draw<n, F: Precision>(
+  frame: Frame<n, F>,
+  view: View<n>,
+  point: Position<n>,
+) -> (Local<n, F>, Placement<n, F>)? {
+  spec zoomed_by = view.camera.zoom - frame.camera.zoom
+
+  claim if frame.needs_recentering(view) returns false and view.shows(point) {
+    result is some((local, placement)) and every i in 0..n {
+      (at, center) = (F.decoded(local.at[i]), F.decoded(placement.center[i]))
+      pixel = at.exact_scaled(zoomed_by) - center.exact_scaled(zoomed_by)
+      at.is_finite
+        and center.is_finite
+        and 2 * distance(pixel, view.camera.image(point, i)) <= decoded_f64(frame.tolerance).exact()
+    }
+  }
+
+  placement = try frame.placement(view)
+  local = try floats_in_view(frame, view, point)
+  center = try floats_in_view(frame, view, view.camera.center)
+  proof error_holds_on_screen(frame, point, local, zoomed_by)
+  proof error_holds_on_screen(frame, view.camera.center, center, zoomed_by)
+  (local, placement)
+}
+
+proof fn error_holds_on_screen<n, F: Precision>(
+  frame: Frame<n, F>,
+  point: Position<n>,
+  local: Local<n, F>,
+  zoomed_by: Int,
+) {
+  spec (center, zoom) = (frame.camera.center, frame.camera.zoom)
+  spec error = decoded_f64(local.error)
+
+  require zoomed_by.abs() <= 1 << 66
+  require every i in 0..n {
+    is_within(local.at[i], frame.camera.image(point, i), local.error)
+  }
+
+  claim every i in 0..n {
+    truth = point.exact_scaled(i, zoom + zoomed_by) - center.exact_scaled(i, zoom + zoomed_by)
+    distance(F.decoded(local.at[i]).exact_scaled(zoomed_by), truth) <= error.exact_scaled(zoomed_by)
+  } by {
+    (a, b) = (point.axes[i].pieces, center.axes[i].pieces)
+    meaning.error_scales(F.decoded(local.at[i]), error, a, b, zoom, zoomed_by)
+  }
+}
+
 // Generic code is proved for the sizes that it's used with.
 pub fn in_two_and_three_dimensions(flat: View<2>, solid: View<3>) {
   use_each_rule(flat, flat.camera.center)
@@ -186,9 +236,9 @@ fn use_each_rule<n>(view: View<n>, point: Position<n>) {
   use_frame_rules<n, F64>(view, point)
 }
 
-fn use_frame_rules<n, F: Precision>(view: View<n>, point: Position<n>) {
+fn use_frame_rules<n, F: Precision + Float>(view: View<n>, point: Position<n>) {
   var frame = Frame<n, F>.new(view, 1.0)
   frame.recenter(view)
-  _ = floats_in_view(frame, view, point)
+  if draw(frame, view, point) is some((local, placement)) { _ = placement.on_screen(local.at) }
   _ = spacing_in_view(frame, view, point, 0)
 }
