@@ -70,10 +70,30 @@ TooCoarse is Shown {
   }
 }
 
+// For claims: a frame on this camera has no reason to ask about the view. All of it is within 2^22
+// tolerances of the frame's center, or 2^51 for F64s, and nothing is near overflow or underflow.
+pub spec fn is_easily_drawn<n, F: Precision>(
+  view: View<n>,
+  camera: Transform<n>,
+  tolerance: F64,
+) -> Bool {
+  (zoomed_by, range) = (view.camera.zoom - camera.zoom, F.exponent_range)
+  allowed = decoded_f64(tolerance).exact()
+  view.is_around(camera.center, (1 << (F.significand_bits - 2)) * allowed)
+    and -range <= zoomed_by <= range
+    and view.is_around(camera.center, two_to(min(zoomed_by, 0) + range))
+    and allowed >= two_to(max(zoomed_by, 0) - range + 1)
+}
+
 // Returns a frame that's centered on the view.
 pub fn Frame.new<n, F: Precision>(view: View<n>, tolerance: Tolerance) -> Frame<n, F>
     fails TooCoarse {
   claim if succeeds { not result.needs_recentering(view) }
+  claim if succeeds {
+    result.camera == view.camera and result.tolerance == tolerance
+  }
+
+  claim if is_easily_drawn<n, F>(view, view.camera, tolerance) { succeeds }
 
   frame = Frame<n, F> { camera: view.camera, tolerance }
   if frame.needs_recentering(view) { fail TooCoarse { radius: view.radius, tolerance } }
@@ -83,6 +103,8 @@ pub fn Frame.new<n, F: Precision>(view: View<n>, tolerance: Tolerance) -> Frame<
 // Centers the frame on the view. Any floats that it gave before then have to be worked out again.
 pub fn Frame.recenter<n, F: Precision>(edit self, view: View<n>) fails TooCoarse {
   claim if succeeds { not @needs_recentering(view) } else { identical(self, old self) }
+  claim if succeeds { @camera == view.camera and @tolerance == old @tolerance }
+  claim if is_easily_drawn<n, F>(view, view.camera, old @tolerance) { succeeds }
 
   self = Frame<n, F>.new(view, @tolerance)
 }
@@ -150,6 +172,14 @@ pub fn Frame.needs_recentering<n, F: Precision>(self, view: View<n>) -> Bool {
 
   claim result
     != (@reach(view.camera.zoom) is some(reach) and view.is_around(@camera.center, two_to(reach)))
+  claim if is_easily_drawn<n, F>(view, @camera, @tolerance) { not result }
+
+  proof {
+    above = exponent_of(@tolerance) + 1
+    least = max(view.camera.zoom - @camera.zoom, 0) - F.exponent_range + 1
+    if above <= least { meaning.two_to_grows(above, least) }
+    meaning.exponents_add(above, F.significand_bits - 2)
+  }
 
   reach = @reach(view.camera.zoom) else return true
   radius = view.world_radius()
