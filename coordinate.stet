@@ -147,10 +147,18 @@ pub fn Coordinate.midpoint(self, other: Coordinate) -> Coordinate {
   sum.shifted(-1)
 }
 
+// For claims: each piece's exponent still fits in an Int once `power` is added to it.
+pub spec fn Coordinate.stays_in_range(self, power: Int) -> Bool {
+  every piece in @pieces {
+    Int.min_value() <= 64 * piece.level + power <= Int.max_value()
+  }
+}
+
 // Returns self * 2^power.
 pub fn Coordinate.scaled(self, power: Int) -> Coordinate fails OutOfRange {
   claim if succeeds { result.exact() == @exact_scaled(power) }
   claim if succeeds { result.pieces.size <= 2 * @pieces.size }
+  claim if @stays_in_range(power) { succeeds }
 
   product = @shifted(power)
   if product.pieces.any(piece => piece.level.abs() > scale_limit) { fail OutOfRange {} }
@@ -212,11 +220,20 @@ internal fn top_digit(pieces: [Piece], level: Int) -> Int {
   if pieces.last() is some(top) and top.level == level { top.digit } else { 0 }
 }
 
+// For claims: the pieces keep to the levels that b spans once it's shifted, and one more for a
+// carry.
+spec fn is_spanned(pieces: [Piece], b: [Piece], shift: Int) -> Bool {
+  every piece in pieces {
+    b.size > 0 and b[0].level <= piece.level - shift <= b[b.size - 1].level + 1
+  }
+}
+
 // Returns a + b * factor * base^shift. It visits only the levels that have a piece or a carry.
 fn combined(a: [Piece], b: [Piece], factor: Factor, shift: Shift) -> List<Piece> {
   proved require is_rising(a), is_rising(b)
   claim is_rising(result) and result.size <= 2 * (a.size + b.size)
   claim total(result, 0) == total(a, 0) + factor * total(b, 64 * shift)
+  claim a.size > 0 or is_spanned(result, b, shift)
   claim terminates
 
   var out = List<Piece>(), i = 0, j = 0, level = Int.min_value(), carry: i128 = 0
@@ -228,6 +245,11 @@ fn combined(a: [Piece], b: [Piece], factor: Factor, shift: Shift) -> List<Piece>
     invariant is_rising(out) and every piece in out { piece.level < level }
     invariant total(out, 0) + carry * two_to(64 * level)
       == total(a[..i], 0) + factor * total(b[..j], 64 * shift)
+    invariant a.size > 0 or is_spanned(out, b, shift)
+    invariant if a.size == 0 and carry != 0 {
+      j > 0 and level == b[j - 1].level + shift + 1 and -base / 2 < carry < base / 2
+    }
+
     decreases (a.size - i + b.size - j, meaning.distance(carry, 0))
 
     next_a = if i < a.size { a[i].level } else { Int.max_value() }

@@ -81,6 +81,8 @@ pub fn Position.scaled<n>(self, power: Int) -> Position<n> fails OutOfRange {
     every i in 0..n { result.exact(i) == @exact_scaled(i, power) }
   }
 
+  claim if every axis in @axes { axis.stays_in_range(power) } { succeeds }
+
   Position.by_axis(i => @axes[i].scaled(power))
 }
 

@@ -57,6 +57,19 @@ test "a pan at the bottom of a deep zoom is still there at the top" {
   expect camera == Transform.panning(Position.from_ints([1, 0]).scaled(-1_000_000_000_000))
 }
 
+test "moves in three dimensions are accepted and undone, at any distance or depth" (
+  digits: [Digits; 3],
+  distance: i32,
+  depth: i32,
+) {
+  far = built_point<3>(digits).scaled(Int(distance) << 30)
+  step = Position.from_ints([1, -2, 3])
+  camera = Transform.zooming(Int(depth) << 30, about: far).then(Transform.panning(step))
+  expect camera.apply(far) == far.plus(step)
+  expect camera.unapply(far.plus(step)) == far
+  expect camera.then(camera.inverse()) == Transform.identity()
+}
+
 test "a zoom whose exponent leaves an Int is refused" {
   deepest = Transform.zooming(Int.max_value(), Position<2>.origin())
   expect deepest.then(deepest) fails OutOfRange {}
