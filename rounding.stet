@@ -122,8 +122,7 @@ internal fn rounded_difference<F: Precision>(
 
   if power + nearest.count.abs().bit_width() > F.exponent_range + 2 { return none }
 
-  // Half of the finest step can't be written as an F64, so no error bound is smaller than that
-  // step.
+  // Half of an F64's finest step isn't an F64, so there the error bound is a whole step.
   half_step = max(Int(power) - 1, subnormal_spacing<F64>())
   proof meaning.exponents_add(power - 1, 1)
   prove every higher: Int {
@@ -132,10 +131,12 @@ internal fn rounded_difference<F: Precision>(
     if half_step <= higher { meaning.two_to_grows(half_step, higher) }
   }
 
-  Rounded {
-    value: float_from<F>(nearest.count, Int(power)),
-    error: if nearest.is_exact { 0.0 } else { power_of_two<F64>(half_step) },
-  }
+  value = float_from<F>(nearest.count, Int(power))
+  proof meaning.exponents_add(power, 1)
+
+  // This holds even if the count was rounded up into the next exponent.
+  prove F.decoded(value).exact() == nearest.count * two_to(power)
+  Rounded { value, error: if nearest.is_exact { 0.0 } else { power_of_two<F64>(half_step) } }
 }
 
 // The number count * 2^spacing, in the world's units.
