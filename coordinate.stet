@@ -81,10 +81,7 @@ internal fn Coordinate.times_power(whole: Int, power: Power) -> Coordinate {
   claim result.exact() == whole * two_to(power) and result.pieces.size <= 2
 
   unscaled = Coordinate.from_int(whole)
-  prove unscaled.exact_scaled(power) == whole * two_to(power) by {
-    unfold total(unscaled.pieces, power) 2
-  }
-
+  prove unscaled.exact_scaled(power) == whole * two_to(power)
   unscaled.shifted(power)
 }
 
@@ -242,10 +239,11 @@ fn combined(a: [Piece], b: [Piece], factor: Factor, shift: Shift) -> List<Piece>
     invariant i == a.size or level <= a[i].level
     invariant j == b.size or level <= b[j].level + shift
     invariant out.size + (if carry == 0 { 0 } else { 1 }) <= 2 * (i + j)
+
+    // Each piece is pushed above all the earlier ones.
     invariant is_rising(out) and every piece in out { piece.level < level }
     invariant total(out, 0) + carry * two_to(64 * level)
       == total(a[..i], 0) + factor * total(b[..j], 64 * shift)
-    invariant a.size > 0 or is_spanned(out, b, shift)
     invariant if a.size == 0 and carry != 0 {
       j > 0 and level == b[j - 1].level + shift + 1 and -base / 2 < carry < base / 2
     }

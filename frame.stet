@@ -132,11 +132,15 @@ pub fn Frame.local<n, F: Precision>(self, position: Position<n>) -> Local<n, F>?
 
   var local = Local<n, F> { at: [F.from_low_bits(0); n], error: 0.0 }
   for i in 0..n {
-    invariant decoded_f64(local.error).is_finite and decoded_f64(local.error).count >= 0
+    // The error only grows, so it still covers the axes that are done.
     invariant every done in 0..i {
       is_within(local.at[done], @camera.image(position, done), local.error)
     }
 
+    // `max` compares floats, and these facts make that a comparison of their exact values.
+    invariant decoded_f64(local.error).is_finite and decoded_f64(local.error).count >= 0
+
+    // The axes that aren't done hold 0, which is as fine as a float gets.
     invariant every reach: Int {
       if @is_near(position, reach) {
         every axis in 0..n { is_fine_for(reach, local.at[axis], local.error) }
@@ -248,7 +252,6 @@ fn exponent_of(tolerance: Tolerance) -> Int {
   claim result == -1023 or two_to(result) <= float.exact()
 
   proof meaning.exponents_add(float.spacing, 52)
-  proof meaning.exponents_add(float.spacing, 53)
   Int(tolerance.bits() >> 52) - 1023
 }
 
@@ -266,6 +269,4 @@ proof fn room_zooms(a: Coordinate, b: Coordinate, radius: Coordinate, reach: Int
   meaning.total_is_scaled(b.pieces, 0, zoom)
   meaning.total_is_scaled(radius.pieces, 0, zoom)
   meaning.two_to_is_scaled(reach - zoom, zoom)
-  meaning.sign_is_kept(zoomed_room - zoomed_drift, room - drift, zoom)
-  meaning.sign_is_kept(zoomed_room + zoomed_drift, room + drift, zoom)
 }

@@ -139,7 +139,6 @@ pub proof fn bound_scales(count: Int, spacing: Int, limit: Int, n: Int) {
 
   two_to_is_scaled(spacing, n)
   two_to_is_scaled(limit, n)
-  sign_is_kept(scaled_slack, slack, n)
 }
 
 pub proof fn error_scales(

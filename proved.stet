@@ -153,7 +153,6 @@ pub fn floats_in_view<n, F: Precision>(
       )
     }
 
-    prove frame.is_near(point, reach - zoomed_by)
     if found is some(local) {
       error = decoded_f64(local.error)
       meaning.bound_scales(error.count, error.spacing, spacing - zoomed_by - 1, zoomed_by)

@@ -115,7 +115,6 @@ internal fn rounded_difference<F: Precision>(
     }
   } by {
     top = power + F.significand_bits - 1
-    pow2_is_shift(F.significand_bits - 1)
     meaning.exponents_add(power, F.significand_bits - 1)
     if reach <= top { meaning.two_to_grows(reach, top) }
   }
@@ -124,7 +123,6 @@ internal fn rounded_difference<F: Precision>(
 
   // Half of an F64's finest step isn't an F64, so there the error bound is a whole step.
   half_step = max(Int(power) - 1, subnormal_spacing<F64>())
-  proof meaning.exponents_add(power - 1, 1)
   prove every higher: Int {
     if half_step <= higher { two_to(half_step) <= two_to(higher) }
   } by {
@@ -200,14 +198,12 @@ fn nearest_difference(a: Coordinate, b: Coordinate, bits: Bits, finest: Power) -
   proof {
     size = distance(truth, 0)
     meaning.exponents_add(unit, 1)
-    if width <= 56 { pow2_grows(width, 56) }
 
     // If there's a rest, its bit is far enough down that it can't be mistaken for a tie.
     prove lead.rest_sign == 0 or (halves % 2 == 1 and width > 56)
     width_is_used(size, halves, unit, width)
     if spacing <= unit {
       meaning.exponents_add(spacing, unit - spacing)
-      prove size == steps.count * two_to(spacing)
     } else {
       meaning.exponents_add(unit, spacing - unit)
       steps_are_close(size, halves, two_to(unit), pow2(spacing - unit), steps.count)
