@@ -40,7 +40,7 @@ pub F64 is Precision {
 fn subnormal_spacing<F: Precision>() -> Int { 1 - F.exponent_range - F.significand_bits }
 
 // Returns count * 2^spacing. It's built from bits, because a proof can't follow a conversion.
-fn float_from<F: Precision>(count: Int, spacing: Int) -> F {
+inline fn float_from<F: Precision>(count: Int, spacing: Int) -> F {
   spec full = 1 << F.significand_bits
   spec float = F.decoded(result)
 
@@ -60,13 +60,17 @@ fn float_from<F: Precision>(count: Int, spacing: Int) -> F {
   F.from_low_bits(if count < 0 { magnitude + F.sign_bit } else { magnitude })
 }
 
-internal fn power_of_two<F: Precision>(power: Int) -> F {
+internal inline fn power_of_two<F: Precision>(power: Int) -> F {
   proved require subnormal_spacing<F>() <= power <= F.exponent_range
   claim F.decoded(result).is_finite and F.decoded(result).exact() == two_to(power)
 
-  spacing = max(power - F.significand_bits + 1, subnormal_spacing<F>())
+  top_bit = F.significand_bits - 1
+  spacing = max(power - top_bit, subnormal_spacing<F>())
   proof meaning.exponents_add(spacing, power - spacing)
   proof pow2_is_shift(power - spacing)
+
+  // Every normal power has the same count, and making that a constant speeds up `Frame.local`.
+  if power >= -F.exponent_range { return float_from<F>(1 << top_bit, power - top_bit) }
   float_from<F>(1 << (power - spacing), spacing)
 }
 
