@@ -21,8 +21,10 @@
 - A frame asks early, once its floats could be more than half the tolerance apart, with the tolerance
   rounded down to a power of two. So a view's radius can be 2^22 to 2^23 tolerances with F32s, and
   2^51 to 2^52 with F64s, less however far it has moved from the frame's center.
-- A frame also asks when a zoom would take its floats near overflow or underflow, and after any zoom
-  of more than 2^126 for F32s or 2^1022 for F64s.
+- A frame also asks when its floats get near overflow or underflow. With F32s, that's when the view's
+  edge is 2^126 from its center or half the tolerance is under 2^-126, in the frame's units or the
+  screen's, and after any zoom of more than 2^126. With F64s, read 1022 for 126.
+- `recenter` moves a frame to the view's camera even if it wasn't asking.
 - A recentering that's refused leaves the frame as it was.
 - `local` answers for points outside the view too, with a larger error, until the floats overflow.
 - A tie rounds to the even float. The error is 0 only if the floats are exact.
@@ -32,4 +34,4 @@
   a term or in the sum as it would be written. No zoom gets near that, but a sum or a midpoint of
   coordinates that were read at that limit can pass it, and is then written but not read back.
 - A zoom's exponent has to have an opposite, so the lowest Int is refused by `zooming`, `inverse`,
-  `unapply` and the left side of `then`.
+  `unapply`, a frame's `position` and the left side of `then`.

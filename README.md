@@ -53,12 +53,24 @@ These hold for every call that returns. The rules about positions, transforms an
 - Two positions are `==` exactly when their values are equal.
 - A sum, a difference or a scaling has at most twice as many pieces as went into it, however far apart their scales are.
 - Pans and zooms move points exactly. `then` does what its two transforms do in turn, and `inverse` and `unapply` undo `apply`.
-- The rounding that a frame uses gives a whole number of steps, and is out by at most half a step. If the frame isn't asking to be recentered, then everywhere in the view a step on the screen is at most half the tolerance. The code at each end is only tested: taking the radius and the tolerance from their floats, and `local` turning the steps into floats and an `error`.
-- A frame that has just been made or recentered doesn't ask again for that view.
+- `from_float` is exact, and refuses only infinities and NaN. `scaled` isn't refused if each piece's exponent still fits in an Int.
+- The floats from `local` are finite, and are within `error` of the true position on every axis.
+- If a frame isn't asking to be recentered, every point in view has floats. On the screen, their `error` is at most a quarter of the tolerance, and neighboring floats are at most the tolerance apart.
+- `placement` is none exactly when the frame asks. In exact arithmetic, `(at - center) * scale` puts every point in view within half the tolerance of its true place. `on_screen` uses that formula on every axis, but what its own rounding adds is only tested.
+- A frame doesn't ask, and `new` and `recenter` aren't refused, while the whole view is less than 2^22 tolerances from the frame's center (2^51 with F64s) and nothing is near the floats' overflow or underflow. NOTES.md gives those limits.
+- A frame that has just been made or recentered has the view's camera and the caller's tolerance, and a recentering that's refused changes nothing.
+
+The claims read a float's value from its bits, as IEEE 754 defines it. meaning.stet has that definition, and the tests compare the proved conversions with the processor's own.
+
+## What's checked at run time
+- A frame that has just been made or recentered doesn't ask again for that view. `new` and `recenter` check this on every call, and fail with `TooCoarse` otherwise.
+- A radius and a tolerance are in range, wherever the caller's code doesn't prove it.
+- No piece goes past 2^(2^68) or its reciprocal. That would panic, but it takes more than 2^64 sums or midpoints in a row.
 
 ## What's only tested
 Most of these are compared with big integers, on generated inputs and at the floats' limits.
-- The floats from `local` and `to_float` are the nearest ones and are within `error`. Every point in view has some, and `on_screen` draws them within the tolerance.
-- A frame doesn't ask to be recentered long before it has to.
-- `from_float` is exact, and text, JSON and bytes read back what was written.
-- Calls are refused only in the cases above. The proofs say nothing about when they are.
+- With its rounding, `on_screen` draws a view's corners and points inside it within the tolerance, through pans and through zooms in and out.
+- Frames keep their rules in one and four dimensions too.
+- The floats from `local` and `to_float` are the nearest ones, with ties going to the even one, and there are none only if they would overflow. `position` turns a frame's floats back into their exact position.
+- Text, JSON and bytes read back what was written, for exponents up to 2^66 either way, and equal values are one key in a Map.
+- Transforms and `position` are refused only in the cases above, and a scale that's out of range is refused.
