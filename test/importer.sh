@@ -17,3 +17,60 @@ sed -n '/^```stet$/,/^```$/p' "$package/README.md" | grep -v '^```' > src/main.s
 stet release
 sed -n 's|.*Console.print(.*)  // ||p' src/main.stet > "$work/expected"
 out/main | diff "$work/expected" -
+
+# So is a program that makes every call, with both kinds of float and in several dimensions.
+cat > src/main.stet <<'END'
+import me/everyscale { Coordinate, Frame, Position, Transform, View }
+
+// The three comes from outside, so that the release can't prove anything from its value.
+fn main() {
+  three = Env.args().size
+  use_coordinates(three)
+  use_dimensions<1>(three)
+  use_dimensions<2>(three)
+  use_dimensions<3>(three)
+  use_dimensions<4>(three)
+  use_dimensions<7>(three)
+}
+
+fn use_coordinates(three: Int) {
+  (x, zero) = (Coordinate.from_int(three), Coordinate.zero())
+  y = x.plus(Coordinate.from_float(F64(three))).midpoint(zero).scaled(three).minus(x).negated()
+  Console.print("{Coordinate.parse("{y}") == y and y.compare(x) < 0 and not y.is_zero()}")
+  Console.print("{y.abs().to_float() == 21.0}")
+}
+
+fn use_dimensions<n>(three: Int) {
+  (p, origin) = (Position.from_ints([three; n]), Position<n>.origin())
+  q = p.plus(Position.from_floats([F64(three); n])).midpoint(origin).scaled(three).minus(p)
+  camera = Transform<n>.identity().then(Transform.panning(p.negated()))
+    .then(Transform.zooming(three, about: origin))
+  Console.print("{camera.apply(q) == Position.from_ints([144; n])}")
+  Console.print("{camera.unapply(q) == camera.inverse().apply(q)}")
+
+  view = View { camera, radius: 1000.0 }
+  var single = Frame<n, F32>.new(view, 0.01), double = Frame<n, F64>.new(view, 0.01)
+  single.recenter(view)
+  double.recenter(view)
+  Console.print("{not single.needs_recentering(view) and not double.needs_recentering(view)}")
+  Console.print("{single.local(q) is some(local) and single.position(local.at) == q}")
+  Console.print("{double.local(q) is some(local) and double.position(local.at) == q}")
+  Console.print("{single.placement(view)?.on_screen([F32(144); n]) == [F32(144); n]}")
+  Console.print("{double.placement(view)?.on_screen([144.0; n]) == [144.0; n]}")
+}
+END
+
+# A call that's added to the package has to be added above too.
+names=$(sed -n 's/^pub fn [A-Za-z]*\.\([a-z_]*\).*/\1/p' "$package"/*.stet)
+test -n "$names"
+for name in $names; do
+  grep -qF ".$name(" src/main.stet || { echo "the program doesn't call $name"; exit 1; }
+done
+
+stet release
+test "$(out/main a b c | sort -u)" = true
+
+# An importer may also demand that every loop ends.
+printf 'must terminate\n\n' | cat - src/main.stet > "$work/strict.stet"
+cp "$work/strict.stet" src/main.stet
+stet release
