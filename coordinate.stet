@@ -248,7 +248,7 @@ fn combined(a: [Piece], b: [Piece], factor: Factor, shift: Shift) -> List<Piece>
       j > 0 and level == b[j - 1].level + shift + 1 and -base / 2 < carry < base / 2
     }
 
-    decreases (a.size - i + b.size - j, meaning.distance(carry, 0))
+    decreases (a.size - i + b.size - j, max(carry, -carry))
 
     next_a = if i < a.size { a[i].level } else { Int.max_value() }
     next_b = if j < b.size { b[j].level + shift } else { Int.max_value() }

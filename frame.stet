@@ -217,8 +217,17 @@ pub fn Frame.placement<n, F: Precision>(self, view: View<n>) -> Placement<n, F>?
 
   if @needs_recentering(view) { return none }
 
+  // The first claim shows that this is never none. Asking gives an importer's release the range.
+  zoomed_by = try @zoomed_by(view.camera.zoom)
   center = @local(view.camera.center) else panic("a view's center is within the frame's reach")
-  Placement { center: center.at, scale: power_of_two<F>(view.camera.zoom - @camera.zoom) }
+  Placement { center: center.at, scale: power_of_two<F>(zoomed_by) }
+}
+
+// Returns the power of two that takes the frame's units to those of a screen with this zoom, or
+// none if it's too large or too small to be a normal float.
+fn Frame.zoomed_by<n, F: Precision>(self, zoom: Int) -> Int? {
+  power = try zoom.checked_sub(@camera.zoom)
+  if -F.exponent_range <= power <= F.exponent_range { power } else { none }
 }
 
 // On a screen with this zoom, the floats are good out to 2^reach from the frame's center. Returns
@@ -230,8 +239,7 @@ internal fn Frame.reach<n, F: Precision>(self, zoom: Int) -> Int? {
   }
 
   range = F.exponent_range
-  zoomed_by = try zoom.checked_sub(@camera.zoom)
-  if not (-range <= zoomed_by <= range) { return none }
+  zoomed_by = try @zoomed_by(zoom)
 
   // Floats may be 2^spacing apart, which is at most half of the tolerance. The other half is for
   // the rounding in drawing them.

@@ -123,7 +123,9 @@ internal fn rounded_difference<F: Precision>(
     if reach <= top { meaning.two_to_grows(reach, top) }
   }
 
-  if power + nearest.count.abs().bit_width() > F.exponent_range + 2 { return none }
+  // A count that was rounded up to 2^significand_bits carries into the exponent.
+  carry = nearest.count.abs() >> F.significand_bits
+  if power + carry + F.significand_bits > F.exponent_range + 2 { return none }
 
   // Half of an F64's finest step isn't an F64, so there the error bound is a whole step.
   half_step = max(Int(power) - 1, subnormal_spacing<F64>())
@@ -142,7 +144,9 @@ internal fn rounded_difference<F: Precision>(
 }
 
 // The number count * 2^spacing, in the world's units.
-internal data Nearest { count: Int, spacing: i128, is_exact: Bool }
+internal data Nearest { count: Count, spacing: i128, is_exact: Bool }
+
+type Count = Int where -(1 << 53) <= it <= 1 << 53
 
 // The float that `rounded_difference` returns, still in integers, and with no limit on its size.
 internal fn nearest_float<F: Precision>(a: Coordinate, b: Coordinate, zoom: Int) -> Nearest {
@@ -214,6 +218,7 @@ fn nearest_difference(a: Coordinate, b: Coordinate, bits: Bits, finest: Power) -
     }
   }
 
+  proof pow2_grows(bits, 53)
   count = if lead.amount < 0 { -steps.count } else { steps.count }
   Nearest { count, spacing, is_exact: steps.is_exact }
 }
@@ -241,7 +246,9 @@ fn leading_difference(a: [Piece], b: [Piece]) -> Leading {
     invariant is_below(a[..i], level) and is_below(b[..j], level)
     invariant total(a, 0) - total(b, 0)
       == amount * two_to(64 * level) + total(a[..i], 0) - total(b[..j], 0)
-    decreases level + level_limit + 1
+
+    // A pass that takes no piece multiplies the amount by the base, which makes it enough.
+    decreases i + j + Int(-enough < amount < enough)
 
     level = if amount == 0 { max(top_level(a[..i]), top_level(b[..j])) } else { level - 1 }
     proof {
