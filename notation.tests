@@ -1,3 +1,4 @@
+import bytes
 import json
 import ./model { Digits, built, exact, value_of }
 
@@ -65,4 +66,11 @@ test "JSON holds a coordinate as its text, and reads it into the one stored form
   x = Coordinate.from_int(1).scaled(100).minus(Coordinate.from_int(1))
   expect json.encode(x) == `"2^100 - 1"`
   expect json.decode<Coordinate>(`"2^99 - 1 + 2^99"`) == x
+}
+
+test "a midpoint or a sum of coordinates that were read at the limit is saved and loaded" {
+  top = json.decode<Coordinate>(`"2^73786976294838206464"`)
+  bottom = json.decode<Coordinate>(`"2^-73786976294838206464"`)
+  x = each(top.plus(top), bottom.midpoint(Coordinate.from_int(5)))
+  expect bytes.try_decode<Coordinate>(bytes.encode(x)) == x
 }
