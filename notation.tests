@@ -74,3 +74,37 @@ test "a midpoint or a sum of coordinates that were read at the limit is saved an
   x = each(top.plus(top), bottom.midpoint(Coordinate.from_int(5)))
   expect bytes.try_decode<Coordinate>(bytes.encode(x)) == x
 }
+
+// A term is at one of the limits of what's read, or of an Int's exponents, or near 1.
+type Anchor = Int where -2 <= it <= 2
+data Term { whole: u32, anchor: Anchor, inset: u8 }
+
+fn Term.read(self) -> Coordinate? {
+  distance = [0, i128(1) << 63, i128(1) << 66][@anchor.abs()] - @inset % 4
+  Coordinate.parse("{@whole}*2^{distance * @anchor.sign()}")
+}
+
+type Step = plus(Term) | minus(Term) | midpoint(Term) | double(u8) | halve(u8) | scale(Int)
+type Steps = List<Step> where it.size <= 8
+
+// A step that's refused leaves the coordinate as it was.
+fn Step.applied(self, take x: Coordinate) -> Coordinate {
+  match self {
+    :plus(term) => x = x.plus(term.read() else return x)
+    :minus(term) => x = x.minus(term.read() else return x)
+    :midpoint(term) => x = x.midpoint(term.read() else return x)
+    :double(times) => for _ in 0..times { x = x.plus(x) }
+    :halve(times) => for _ in 0..times { x = x.midpoint(Coordinate.zero()) }
+    :scale(power) => x = x.scaled(power) catch _ { return x }
+  }
+
+  x
+}
+
+test "whatever is worked out from text that was accepted is saved and loaded" (steps: Steps) {
+  var x = Coordinate.zero()
+  for step in steps {
+    x = step.applied(x)
+    expect bytes.try_decode<Coordinate>(bytes.encode(x)) == x
+  }
+}
