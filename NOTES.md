@@ -5,6 +5,12 @@
   is an Int, so a zoom that goes past about 2^(2^63), in or out, is refused. Is that far enough?
 - SPEC.md doesn't give the tolerance's unit. Here it is the screen's unit (pixels, say), so zooming
   in uses it up just as panning does.
+- Should a sum or a midpoint ever be refused? Here they never are, so one that starts from text or
+  JSON at the limit on exponents (below) can pass that limit. It can be saved as bytes, but its text
+  and JSON aren't read back, and neither is a document that holds them. The same goes for bytes that
+  were forged at their own limit. No zoom gets near that, but a hostile user could send it. A
+  program can screen such input, since `scaled(0)` refuses it. Closing the gap would take a failure
+  on `plus`, `minus` and `midpoint`, or exponents of any size.
 
 ## Rules that must always hold
 1. Adding an offset and taking it away gives me back exactly the position that I had, at any
@@ -31,7 +37,7 @@
 - A coordinate's text has one term for each piece, and pieces may be negative, so 1.5 prints as
   `2 - 2^-1`. `parse` takes terms in any order, and needs spaces around each + and -. It refuses
   decimal points, a whole number above 2^63 - 1, and an exponent beyond 2^66 either way, whether in
-  a term or in the sum as it would be written. No zoom gets near that, but a sum or a midpoint of
-  coordinates that were read at that limit can pass it, and is then written but not read back.
+  a term or in the sum as it would be written. JSON has the same limit. Bytes are read up to 2^67,
+  so that whatever is worked out from accepted text can be saved and loaded.
 - A zoom's exponent has to have an opposite, so the lowest Int is refused by `zooming`, `inverse`,
   `unapply`, a frame's `position` and the left side of `then`.

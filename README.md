@@ -40,7 +40,7 @@ demo/main.stet keeps a vertex buffer through a long dive, and bench/main.stet ti
 | `Transform<n>`, which takes p to (p - center) * 2^zoom | `identity`, `panning`, `zooming`, `Transform { center, zoom }` | `then`, `inverse`, `apply`, `unapply` |
 | `Frame<n, F>`, where F is F32 or F64 | `new(view, tolerance)` | `needs_recentering`, `recenter`, `local`, `placement`, `position` |
 
-The first three have `==`, can be a Map's keys, and can be saved as JSON or bytes.
+The first three have `==`, can be a Map's keys, and can be saved as JSON or bytes. If you take them from strangers, refuse a position for which `scaled(0)` fails. It's beyond any zoom's reach, and a sum with it might not be read back.
 
 A **view** is a camera and a radius: the square or cube that reaches that far from the middle of the screen. The radius and the tolerance are in the screen's units. `local` gives a position's nearest floats and an `error` bound, both in the screen units of the camera that the frame was last centered on. Those floats can be kept until the next `recenter`. `placement` gives the `center` and `scale` that draw them in the current view, as `(at - center) * scale`, or none if the frame needs recentering.
 
@@ -72,5 +72,5 @@ Most of these are compared with big integers, on generated inputs and at the flo
 - With its rounding, `on_screen` draws a view's corners and points inside it within the tolerance, through pans and through zooms in and out.
 - Frames keep their rules in one and four dimensions too.
 - The floats from `local` and `to_float` are the nearest ones, with ties going to the even one, and there are none only if they would overflow. `position` turns a frame's floats back into their exact position.
-- Text, JSON and bytes read back what was written, for exponents up to 2^66 either way, and equal values are one key in a Map.
+- JSON, bytes and a coordinate's text read back what was written, for exponents up to 2^66 either way, or 2^67 in bytes. Equal values are one key in a Map.
 - Transforms and `position` are refused only in the cases above, and a scale that's out of range is refused.

@@ -19,8 +19,8 @@ internal const level_limit = 1 << 62
 type Level = Int where -level_limit <= it <= level_limit
 
 // How far one step can move a piece, in levels and in bits.
-type Shift = Int where -(1 << 60) <= it <= 1 << 60
-internal type Power = i128 where -(1 << 66) <= it <= 1 << 66
+type Shift = Int where -(1 << 61) <= it <= 1 << 61
+internal type Power = i128 where -(1 << 67) <= it <= 1 << 67
 
 // What `combined` can multiply a digit by without overflow.
 type Factor = i128 where -1 <= it <= 1 << 63
@@ -39,6 +39,7 @@ pub Coordinate is Shown, FromText {
   misfit = "must be a sum such as 3*2^500 - 7 + 2^-90"
   fn text(self) -> Text { notation.written(@pieces) }
   fn read(text: Str) -> Coordinate? { Coordinate.parse(text) }
+  fn read_saved(text: Str) -> Coordinate? { notation.parsed(text, notation.saved_limit) }
 }
 
 // A result would have needed a power of two whose exponent doesn't fit in an Int.
@@ -107,7 +108,7 @@ pub fn Coordinate.from_float(x: F64) -> Coordinate fails NotFinite {
 }
 
 // Reads a sum such as "3*2^500 - 7 + 2^-90", with spaces around each + and -.
-pub fn Coordinate.parse(text: Str) -> Coordinate? { notation.parsed(text) }
+pub fn Coordinate.parse(text: Str) -> Coordinate? { notation.parsed(text, notation.text_limit) }
 
 // Returns the nearest F64, or none if the coordinate is too large for one. To draw, use a Frame.
 pub fn Coordinate.to_float(self) -> F64? {

@@ -2,6 +2,14 @@
 // reads such sums back.
 import ./coordinate { Coordinate, Piece, Power, bits_per_level }
 
+// How far an exponent may be from 0. Sums and midpoints can take a coordinate a little past the
+// limit on scaling, and its text still has to be read back.
+internal const text_limit: i128 = 1 << 66
+
+// They can take one past the limit on text too, and what's saved as bytes still has to be loaded.
+// Without any limit, damaged bytes could put a piece where the next sum would panic.
+internal const saved_limit: i128 = 1 << 67
+
 internal fn written(pieces: [Piece]) -> Text {
   if pieces.is_empty() { return "0" }
 
@@ -33,14 +41,14 @@ fn written_exponent(piece: Piece) -> i128 {
 }
 
 // The terms may come in any order, and may overlap.
-internal fn parsed(text: Str) -> Coordinate? {
+internal fn parsed(text: Str, limit: Power) -> Coordinate? {
   words = text.words().list()
   if words.size % 2 == 0 { return none }
 
-  first = try parsed_term(words[0].trim_prefix("-"))
+  first = try parsed_term(words[0].trim_prefix("-"), limit)
   var terms: List<Coordinate> = [if words[0].starts_with("-") { first.negated() } else { first }]
   for at in 1..words.size by 2 {
-    term = try parsed_term(words[at + 1])
+    term = try parsed_term(words[at + 1], limit)
     match words[at] {
       "+" => terms.push(term)
       "-" => terms.push(term.negated())
@@ -51,21 +59,20 @@ internal fn parsed(text: Str) -> Coordinate? {
   // Terms can add up to a higher exponent than any of them had. If that were accepted, a file could
   // be loaded and saved, and then not load again.
   total = sum(terms)
-  if total.pieces.last() is some(top) and Power.of(written_exponent(top)) is none { return none }
+  if total.pieces.last() is some(top) and written_exponent(top) > limit { return none }
   total
 }
 
-fn parsed_term(word: Str) -> Coordinate? {
-  if word.strip_prefix("2^") is some(exponent) { return times_power(1, exponent) }
+fn parsed_term(word: Str, limit: Power) -> Coordinate? {
+  if word.strip_prefix("2^") is some(exponent) { return times_power(1, exponent, limit) }
   (digits, exponent) = word.cut_text("*2^")
-  times_power(try Int.of(try digits.to_u64()), exponent else "0")
+  times_power(try Int.of(try digits.to_u64()), exponent else "0", limit)
 }
 
-// A Power is wider than an Int. That matters here, because sums and midpoints can take a coordinate
-// a little past the limit on scaling, and it still has to be read back.
-fn times_power(whole: Int, exponent_text: Str) -> Coordinate? {
+fn times_power(whole: Int, exponent_text: Str, limit: Power) -> Coordinate? {
   exponent = i128.parse(exponent_text) catch _ { return none }
-  Coordinate.times_power(whole, try Power.of(exponent))
+  if not (-limit <= exponent <= limit) { return none }
+  Coordinate.times_power(whole, exponent)
 }
 
 // Adds in pairs, since adding each term to one total would take quadratic time on a long text.

@@ -1,5 +1,6 @@
-import bytes
+import bytes { Bytes }
 import json
+import ./coordinate { OutOfRange }
 import ./model { Digits, built, exact, value_of }
 
 fn rewritten(text: Str) -> Text? { Coordinate.parse(text).map(found => "{found}") }
@@ -107,4 +108,21 @@ test "whatever is worked out from text that was accepted is saved and loaded" (s
     x = step.applied(x)
     expect bytes.try_decode<Coordinate>(bytes.encode(x)) == x
   }
+}
+
+// Has the same bytes as a coordinate with this text.
+type Saved = distinct Text
+
+Saved is Bytes
+
+test "bytes are read up to 2^67 either way, and what they hold can still be added and halved" {
+  sign = each("", "-")
+  edge = bytes.try_decode<Coordinate>(bytes.encode(Saved("2^{sign}147573952589676412928")))
+  expect edge is some(x) and x.plus(x).midpoint(Coordinate.zero()) == x
+  expect bytes.try_decode<Coordinate>(bytes.encode(Saved("2^{sign}147573952589676412929"))) is none
+}
+
+test "scaling by 2^0 refuses text that's near the limit, so a program can screen its input" {
+  x = Coordinate.parse(each("1 + 2^73786976294838206464", "1 + 2^-73786976294838206464"))
+  expect (x else panic("it is within the limit")).scaled(0) fails OutOfRange {}
 }
