@@ -53,7 +53,7 @@ These hold for every call that returns. The rules about positions, transforms an
 - Two positions are `==` exactly when their values are equal.
 - A sum, a difference or a scaling has at most twice as many pieces as went into it, however far apart their scales are.
 - Pans and zooms move points exactly. `then` does what its two transforms do in turn, and `inverse` and `unapply` undo `apply`.
-- `from_float` is exact, and refuses only infinities and NaN. `scaled` isn't refused if each piece's exponent still fits in an Int.
+- Coordinates and positions that are made from Ints or floats are exact, and only infinities and NaN are refused. `scaled` isn't refused if each piece's exponent still fits in an Int.
 - The floats from `local` are finite, and are within `error` of the true position on every axis.
 - If a frame isn't asking to be recentered, every point in view has floats. On the screen, their `error` is at most a quarter of the tolerance, and neighboring floats are at most the tolerance apart.
 - `placement` is none exactly when the frame asks. In exact arithmetic, `(at - center) * scale` puts every point in view within half the tolerance of its true place. `on_screen` uses that formula on every axis, but what its own rounding adds is only tested.

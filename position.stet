@@ -2,7 +2,7 @@
 import bytes { Bytes }
 import json { Json }
 import ./coordinate { Coordinate, NotFinite, OutOfRange }
-import ./meaning { two_to }
+import ./meaning { decoded_f64, two_to }
 
 // A point on n axes. It also serves as an offset, which is the point's distance from the origin.
 pub data Position<n> { axes: [Coordinate; n] }
@@ -47,6 +47,11 @@ pub fn Position.from_ints<n>(wholes: [Int; n]) -> Position<n> {
 
 // Takes each float's exact value.
 pub fn Position.from_floats<n>(floats: [F64; n]) -> Position<n> fails NotFinite {
+  claim succeeds == every i in 0..n { floats[i].is_finite() }
+  claim if succeeds {
+    every i in 0..n { result.exact(i) == decoded_f64(floats[i]).exact() }
+  }
+
   Position.by_axis(i => Coordinate.from_float(floats[i]))
 }
 

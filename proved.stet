@@ -225,6 +225,8 @@ pub fn in_two_and_three_dimensions(flat: View<2>, solid: View<3>) {
 }
 
 fn use_each_rule<n>(view: View<n>, point: Position<n>) {
+  _ = Position.from_ints([view.camera.zoom; n])
+  _ = Position.from_floats([F64(view.radius); n])
   _ = add_and_take_away(point, point)
   _ = halve_a_gap(point, point)
   _ = pan(point, point)
