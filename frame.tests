@@ -291,6 +291,17 @@ test "a tolerance that no centering can meet is refused" {
   expect frame.camera == home.camera
 }
 
+test "a refusal names the view's radius and the frame's tolerance" {
+  (radius, tolerance) = (each(1e9, 3.5e12), each(0.01, 0.5))
+  var frame = Frame<2, F32>.new(home, tolerance)
+  frame.recenter(View { ..home, radius }) catch e {
+    expect e == TooCoarse { radius, tolerance }
+    return
+  }
+
+  panic("the view should have been refused")
+}
+
 test "neighbors get their own floats at the ends of the range" {
   zoom = each(Int.max_value(), -Int.max_value() + 200)
   center = Position.from_ints([3, -5]).scaled(Int.max_value() - 100)
