@@ -11,6 +11,8 @@
   were forged at their own limit. No zoom gets near that, but a hostile user could send it. A
   program can screen such input, since `scaled(0)` refuses it. Closing the gap would take a failure
   on `plus`, `minus` and `midpoint`, or exponents of any size.
+- Should a user be able to write one function for frames of either kind of float? Here they can't,
+  since the `Precision` trait isn't exported. Exporting it would make its members public too.
 
 ## Rules that must always hold
 1. Adding an offset and taking it away gives me back exactly the position that I had, at any

@@ -65,7 +65,7 @@ The claims read a float's value from its bits, as IEEE 754 defines it. meaning.s
 ## What's checked at run time
 - A frame that has just been made or recentered doesn't ask again for that view. `new` and `recenter` check this on every call, and fail with `TooCoarse` otherwise.
 - A radius and a tolerance are in range, wherever the caller's code doesn't prove it.
-- No piece goes past 2^(2^68) or its reciprocal. That would panic, but it takes more than 2^64 sums or midpoints in a row.
+- No piece goes past 2^(2^68) or its reciprocal. That would panic, but it takes more than 2^64 sums or midpoints in a row. Even so, code under `must not panic` can't add or scale coordinates.
 
 ## What's only tested
 Most of these are compared with big integers, on generated inputs and at the floats' limits.
@@ -74,3 +74,4 @@ Most of these are compared with big integers, on generated inputs and at the flo
 - The floats from `local` and `to_float` are the nearest ones, with ties going to the even one, and there are none only if they would overflow. `position` turns a frame's floats back into their exact position.
 - JSON, bytes and a coordinate's text read back what was written, for exponents up to 2^66 either way, or 2^67 in bytes. Equal values are one key in a Map.
 - Transforms and `position` are refused only in the cases above, and a scale that's out of range is refused.
+- A program that imports the package passes `stet release`, even under `must terminate`. test/importer.sh releases the example above, and a program that makes every call.
