@@ -1,18 +1,7 @@
 # Notes
 
 ## Open questions
-- SPEC.md says "at any distance or depth", but a power of two has to be stored in something. Here it
-  is an Int, so a zoom that goes past about 2^(2^63), in or out, is refused. Is that far enough?
-- SPEC.md doesn't give the tolerance's unit. Here it is the screen's unit (pixels, say), so zooming
-  in uses it up just as panning does.
-- Should a sum or a midpoint ever be refused? Here they never are, so one that starts from text or
-  JSON at the limit on exponents (below) can pass that limit. It can be saved as bytes, but its text
-  and JSON aren't read back, and neither is a document that holds them. The same goes for bytes that
-  were forged at their own limit. No zoom gets near that, but a hostile user could send it. A
-  program can screen such input, since `scaled(0)` refuses it. Closing the gap would take a failure
-  on `plus`, `minus` and `midpoint`, or exponents of any size.
-- Should a user be able to write one function for frames of either kind of float? Here they can't,
-  since the `Precision` trait isn't exported. Exporting it would make its members public too.
+None.
 
 ## Rules that must always hold
 1. Adding an offset and taking it away gives me back exactly the position that I had, at any
@@ -24,8 +13,19 @@
    them.
 6. A frame asks to be recentered before its floats get coarser than my tolerance anywhere in the
    view, and once I've recentered it, it stops asking.
+7. However far away its corners are, every end or corner of a cut shape is drawn within my tolerance
+   of its true place.
+8. Nothing that's in view is reported as hidden, and nothing hidden as in view.
+9. A program that imports the package, and uses any of its calls, can be released.
 
 ## Other rules
+- A power of two's exponent is an Int, so a zoom that goes past about 2^(2^63), in or out, is
+  refused.
+- A sum or a midpoint is never refused, so one that starts from text or JSON at the limit on
+  exponents (below) can pass that limit. It can be saved as bytes, but its text and JSON aren't read
+  back, and neither is a document that holds them. The same goes for bytes that were forged at their
+  own limit.
+- One function can't serve frames of both kinds of float, since `Precision` isn't exported.
 - A frame asks early, once its floats could be more than half the tolerance apart, with the tolerance
   rounded down to a power of two. So a view's radius can be 2^22 to 2^23 tolerances with F32s, and
   2^51 to 2^52 with F64s, less however far it has moved from the frame's center.
@@ -43,3 +43,14 @@
   so that whatever is worked out from accepted text can be saved and loaded.
 - A zoom's exponent has to have an opposite, so the lowest Int is refused by `zooming`, `inverse`,
   `unapply`, a frame's `position` and the left side of `then`.
+- A view's edge counts as inside it, and a box is solid. A segment or a box is cut to nothing exactly
+  when the view doesn't show it.
+- A frame that needs recentering refuses every cut, even of a hidden shape or an empty outline. No
+  other cut is refused, even for coordinates that `scaled(0)` would refuse.
+- Each end or corner of a cut shape is the floats nearest to its true place, whichever way its edge
+  runs.
+- A cut outline winds round each point inside the view as the true one does. It's nothing only if the
+  true one has fewer than three corners, or neither meets the view nor winds round it. So one that
+  only touches the view gives an outline with no area.
+- A cut outline has at least three corners, and may repeat one. Each is a corner of the true outline,
+  a place where an edge meets the view's border, or a corner of the view.
