@@ -1,4 +1,6 @@
 // Turns the positions near a camera into ordinary floats.
+part shapes
+
 import ./coordinate { Coordinate, NotFinite, OutOfRange }
 import ./meaning { decoded_f64, distance, two_to }
 import ./position { Position }

@@ -32,8 +32,9 @@ pub fn Position.origin<n>() -> Position<n> {
   Position { axes: [Coordinate.zero(); n] }
 }
 
-inline fn Position.by_axis<n, E>(coordinate_on: fn(Int) -> Coordinate fails E) -> Position<n>
-    fails E {
+internal inline fn Position.by_axis<n, E>(
+  coordinate_on: fn(Int) -> Coordinate fails E,
+) -> Position<n> fails E {
   var position = Position<n>.origin()
   for i in 0..n { position.axes[i] = coordinate_on(i) }
   position
