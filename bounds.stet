@@ -39,3 +39,20 @@ internal fn Bounds.hides_both<n>(self, a: Position<n>, b: Position<n>) -> Bool {
 
   false
 }
+
+// Returns the lowest and highest corners of the part of a box that's in bounds, if any is.
+internal fn Bounds.overlap<n>(self, a: Position<n>, b: Position<n>) -> Bounds<n>? {
+  if @hides_both(a, b) { return none }
+  Bounds {
+    low: Position.by_axis(i => higher(@low.axes[i], lower(a.axes[i], b.axes[i]))),
+    high: Position.by_axis(i => lower(@high.axes[i], higher(a.axes[i], b.axes[i]))),
+  }
+}
+
+fn lower(a: Coordinate, b: Coordinate) -> read Coordinate {
+  if a.compare(b) <= 0 { a } else { b }
+}
+
+fn higher(a: Coordinate, b: Coordinate) -> read Coordinate {
+  if a.compare(b) >= 0 { a } else { b }
+}

@@ -25,3 +25,4 @@ pub type Placement<n, F: rounding.Precision> = frame.Placement<n, F>
 pub type NotFinite = coordinate.NotFinite
 pub type OutOfRange = coordinate.OutOfRange
 pub type TooCoarse = frame.TooCoarse
+pub type NeedsRecentering = frame.NeedsRecentering

@@ -1,6 +1,8 @@
 test "each failure says what went wrong" {
   expect "{NotFinite {}}" == "a coordinate has to be a finite number"
   expect "{OutOfRange {}}" == "the scale is out of range, since its exponent doesn't fit in 64 bits"
+  expect "{NeedsRecentering {}}"
+    == "the frame has to be recentered before it can cut shapes to this view"
 
   view = View { camera: Transform<3>.identity(), radius: 4096.0 }
   _ = Frame<3, F32>.new(view, 0.0001) catch e {

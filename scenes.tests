@@ -1,9 +1,10 @@
 // Views and points for the tests of shapes, and where big integers put them on the screen.
 import big { Integer }
 import ./coordinate { Coordinate }
-import ./frame { View }
+import ./frame { Frame, Local, View }
 import ./model { Digit, Digits, NearPower, built_point, on_axes, times_power, value_of }
 import ./position { Position }
+import ./rounding { Precision }
 import ./transform { Transform }
 
 // Reads a position such as ["2^300 + 1", "-7"].
@@ -22,9 +23,22 @@ pub fn view_on<n>(center: Position<n>, zoom: Int) -> View<n> {
 
 pub fn plain_view<n>() -> View<n> { view_on(Position<n>.origin(), 0) }
 
+// The F32s for a place that they hold exactly.
+pub fn exactly(x: F32, y: F32) -> Local<2, F32> { Local { at: [x, y], error: 0.0 } }
+
 pub type Extent = point_sized | usual | fractional
 
-pub data Scene { center: [Digits; 4], zoom: NearPower, extent: Extent }
+pub type Drift = Int where -3000 <= it <= 3000
+pub type ZoomedBy = Int where -20 <= it <= 20
+
+// A view, and how far it has moved since its frame was centered.
+pub data Scene {
+  center: [Digits; 4],
+  zoom: NearPower,
+  extent: Extent,
+  drift: [Drift; 4],
+  zoomed_by: ZoomedBy,
+}
 
 pub fn Scene.view<n>(self) -> View<n> {
   radius = match @extent {
@@ -34,6 +48,12 @@ pub fn Scene.view<n>(self) -> View<n> {
   }
 
   View { ..view_on(built_point<n>(@center), @zoom), radius }
+}
+
+pub fn Scene.frame<n, F: Precision>(self) -> Frame<n, F> {
+  view = @view<n>()
+  center = view.camera.unapply(Position.from_ints(on_axes<n, Int>(@drift.map(x => Int(x)))))
+  Frame<n, F>.new(View { ..view, camera: Transform { center, zoom: @zoom - @zoomed_by } }, 0.01)
 }
 
 // A coordinate on the screen. Most are on a grid that includes the usual view's edges, or just off

@@ -1,6 +1,9 @@
-import ./frame { View }
-import ./model { exact_float }
-import ./scenes { Mark, Scene, image_of, marked, plain_view, point }
+import ./coordinate { Coordinate }
+import ./frame { Frame, NeedsRecentering, View }
+import ./model { exact_float, value_of }
+import ./position { Position }
+import ./rounding { Precision }
+import ./scenes { Mark, Scene, exactly, image_of, marked, plain_view, point, view_on }
 
 fn check_point<n>(view: View<n>, marks: [Mark]) {
   (spot, radius) = (marked(view, marks), exact_float(view.radius))
@@ -42,4 +45,60 @@ test "a box is shown just when it overlaps the view" (scene: Scene, a: [Mark; 4]
 test "a box is solid, so one that surrounds the view is shown" {
   (a, b) = (point(["2^400", "-2^400"]), point(["-2^400", "2^400"]))
   expect plain_view<2>().shows_box(a, b)
+}
+
+fn check_cut_box<n, F: Precision>(scene: Scene, first: [Mark], second: [Mark]) {
+  (view, frame) = (scene.view<n>(), scene.frame<n, F>())
+  (a, b) = (marked(view, first), marked(view, second))
+  cut = frame.cut_box(view, a, b)
+  expect (cut is not none) == view.shows_box(a, b)
+  (low, high) = cut else return
+
+  // Where two ranges overlap, they share the middle two of their four ends.
+  edges = [view.radius, -view.radius].map(r => view.camera.unapply(Position.from_floats([r; n])))
+  var lowest = Position<n>.origin(), highest = Position<n>.origin()
+  for i in 0..n {
+    var ends: List<Coordinate> = [a.axes[i], b.axes[i], edges[0].axes[i], edges[1].axes[i]]
+    ends.sort_with((x, y) => value_of(x).compare(value_of(y)) < 0)
+    lowest.axes[i] = ends[1]
+    highest.axes[i] = ends[2]
+  }
+
+  expect frame.local(lowest) == low and frame.local(highest) == high
+}
+
+test "a box is cut to its overlap with the view" (scene: Scene, a: [Mark; 4], b: [Mark; 4]) {
+  check_cut_box<1, F64>(scene, a, b)
+  check_cut_box<2, F32>(scene, a, b)
+  check_cut_box<3, F64>(scene, a, b)
+  check_cut_box<4, F32>(scene, a, b)
+}
+
+const home = plain_view<2>()
+
+fn home_frame() -> Frame<2, F32> { Frame<2, F32>.new(home, 0.01) }
+
+test "a box's corners may be far away, and in any order" {
+  (a, b) = (point(["2^400", "-7"]), point(["20", "2^400"]))
+  expect home_frame().cut_box(home, a, b) == (exactly(20, -7), exactly(1000, 1000))
+  expect home_frame().cut_box(home, b, a) == (exactly(20, -7), exactly(1000, 1000))
+}
+
+test "a box is in view though its diagonal isn't" {
+  (a, b) = (point(["0", "2000 + 2^-500"]), point(["2000", "0"]))
+  expect home.shows_box(a, b)
+  expect home_frame().cut_box(home, a, b) == (exactly(0, 0), exactly(1000, 1000))
+}
+
+test "a box that only touches the view is cut flat" {
+  far = point(["2^90", "2^90"])
+  expect home_frame().cut_box(home, point(["1000", "5"]), far)
+    == (exactly(1000, 5), exactly(1000, 1000))
+  expect home_frame().cut_box(home, point(["1000 + 2^-500", "5"]), far) is none
+}
+
+test "a frame that needs recentering refuses to cut a box, even a hidden one" {
+  view = view_on(point(["2^40", "0"]), 1)
+  corner = each(view.camera.center, Position<2>.origin())
+  expect home_frame().cut_box(view, corner, corner) fails NeedsRecentering {}
 }

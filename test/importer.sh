@@ -57,13 +57,21 @@ fn use_dimensions<n>(three: Int) {
   Console.print("{double.local(q) is some(local) and double.position(local.at) == q}")
   Console.print("{single.placement(view)?.on_screen([F32(144); n]) == [F32(144); n]}")
   Console.print("{double.placement(view)?.on_screen([144.0; n]) == [144.0; n]}")
-  use_shapes(view, p, q.scaled(three))
+  use_shapes(view, single, double, p, q.scaled(three))
 }
 
 // `inside` is the middle of the view, and `outside` is beyond it on every axis.
-fn use_shapes<n>(view: View<n>, inside: Position<n>, outside: Position<n>) {
+fn use_shapes<n>(
+  view: View<n>,
+  single: Frame<n, F32>,
+  double: Frame<n, F64>,
+  inside: Position<n>,
+  outside: Position<n>,
+) {
   Console.print("{view.shows_point(inside) and not view.shows_point(outside)}")
   Console.print("{view.shows_box(inside, outside)}")
+  Console.print("{single.cut_box(view, outside, inside)?.1.at == [F32(1000); n]}")
+  Console.print("{double.cut_box(view, outside, inside)?.1.at == [1000.0; n]}")
 }
 END
 
