@@ -14,16 +14,19 @@ internal const base: i128 = 1 << bits_per_level
 const scale_limit = 1 << 57
 
 // A sum or a midpoint needs no refusal, because it takes 64 of them in a row to spread by a level,
-// and so more than 2^64 to use up the room between the two limits.
-internal const level_limit = 1 << 62
+// and so more than 2^64 to get this far, even from the 2^61 levels that can be loaded.
+const reach_limit = 5 << 59
+
+// Cutting a shape multiplies two coordinates, which adds their levels.
+internal const level_limit = 2 * reach_limit
 type Level = Int where -level_limit <= it <= level_limit
 
 // How far one step can move a piece, in levels and in bits.
-type Shift = Int where -(1 << 61) <= it <= 1 << 61
+type Shift = Int where -reach_limit <= it <= reach_limit
 internal type Power = i128 where -(1 << 67) <= it <= 1 << 67
 
 // What `combined` can multiply a digit by without overflow.
-type Factor = i128 where -1 <= it <= 1 << 63
+type Factor = i128 where -(1 << 63) <= it <= 1 << 63
 
 // Stands for digit * 2^(64 * level).
 pub data Piece { level: Level, digit: Int } where digit != 0
@@ -173,6 +176,27 @@ internal fn Coordinate.shifted(self, power: Power) -> Coordinate {
   proof meaning.total_scales(@pieces, 64 * levels, bits)
   proof pow2_is_shift(bits)
   Coordinate { pieces: combined([], @pieces, i128(1) << bits, levels) }
+}
+
+// The product may have pieces for every pair of theirs. It's for results that aren't kept.
+internal fn Coordinate.times(self, other: Coordinate) -> Coordinate {
+  Coordinate { pieces: multiplied(@pieces, other.pieces) }
+}
+
+// Splits b in halves, since adding each of its rows to one total would take cubic time.
+fn multiplied(a: [Piece], b: [Piece]) -> List<Piece> {
+  proved require is_rising(a), is_rising(b)
+  decreases b.size
+  claim is_rising(result)
+
+  if b.is_empty() { return [] }
+  if b is [piece] {
+    shift = Shift.of(piece.level) else panic("no run is long enough to reach reach_limit")
+    return combined([], a, piece.digit, shift)
+  }
+
+  half = b.size / 2
+  combined(multiplied(a, b[..half]), multiplied(a, b[half..]), 1, 0)
 }
 
 // Returns -1, 0 or 1, as self is less than, equal to or greater than the other.

@@ -52,6 +52,17 @@ test "a midpoint is half of the sum" (a: Digits, b: Digits) {
   expect value_of(x.midpoint(y)) == times_power(value_of(x).add(value_of(y)), -1)
 }
 
+test "a product agrees with big integers" (a: Digits, b: Digits) {
+  (x, y) = (built(a), built(b))
+  expect value_of(x.times(y)).mul(exact(1)) == value_of(x).mul(value_of(y))
+}
+
+test "the largest and smallest coordinates that can be loaded can be multiplied" {
+  level = 1 << 61
+  x = of_pieces([(-level, 1), (level, Int.min_value())])
+  expect x.times(x) == of_pieces([(-2 * level, 1), (1, -1), (2 * level + 1, 1 << 62)])
+}
+
 test "order and size agree with big integers" (a: Digits, b: Digits, shared: Digits) {
   (x, y) = (built(a + shared.first_items(8 - a.size)), built(b + shared.first_items(8 - b.size)))
   expect x.compare(y) == value_of(x).compare(value_of(y))
