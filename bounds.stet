@@ -22,6 +22,17 @@ internal fn Bounds.side<n>(self, point: Position<n>, axis: Int) -> Side {
   if point.axes[axis].compare(@high.axes[axis]) > 0 { :above } else { :within }
 }
 
+// Returns the edge that a point is beyond on one axis, if there is one.
+internal fn Bounds.edge_beyond<n>(self, point: Position<n>, axis: Int) -> read Coordinate? {
+  require 0 <= axis < n
+
+  match @side(point, axis) {
+    :below => @low.axes[axis]
+    :within => none
+    :above => @high.axes[axis]
+  }
+}
+
 internal fn Bounds.has<n>(self, point: Position<n>) -> Bool {
   for i in 0..n {
     if @side(point, i) is not :within { return false }

@@ -2,7 +2,9 @@
 import big { Integer }
 import ./coordinate { Coordinate }
 import ./frame { Frame, Local, View }
-import ./model { Digit, Digits, NearPower, built_point, on_axes, times_power, value_of }
+import ./model {
+  Digit, Digits, NearPower, built_point, exact, exact_float, on_axes, times_power, value_of,
+}
 import ./position { Position }
 import ./rounding { Precision }
 import ./transform { Transform }
@@ -81,4 +83,63 @@ pub fn image_of<n>(camera: Transform<n>, position: Position<n>) -> List<Integer>
   List.filled_by(n, i => {
     times_power(value_of(position.axes[i]).sub(value_of(camera.center.axes[i])), camera.zoom)
   })
+}
+
+// Stretching a segment about one of its points takes its ends far away, and leaves it on its line.
+pub type Stretch = u8?
+pub data Stroke { from: [Mark; 4], to: [Mark; 4], stretch_from: Stretch, stretch_to: Stretch }
+
+pub fn Stroke.ends<n>(self, view: View<n>) -> (Position<n>, Position<n>) {
+  (from, to) = (marked(view, @from), marked(view, @to))
+  (stretched(from, to, @stretch_from), stretched(to, from, @stretch_to))
+}
+
+pub fn stretched<n>(end: Position<n>, about: Position<n>, stretch: Stretch) -> Position<n> {
+  about.plus(end.minus(about).scaled(stretch else 0))
+}
+
+// How far along a segment a point is, from 0 to 1.
+pub data Fraction { over: Integer, under: Integer } where under.sign() > 0
+
+pub fn Fraction.compare(self, other: Fraction) -> Int {
+  @over.mul(other.under).compare(other.over.mul(@under))
+}
+
+// Returns where a camera puts the point that's this far along a segment.
+pub fn image_along<n>(
+  camera: Transform<n>,
+  from: Position<n>,
+  to: Position<n>,
+  along: Fraction,
+) -> List<Fraction> {
+  (a, b) = (image_of(camera, from), image_of(camera, to))
+  List.filled_by(n, i => Fraction {
+    over: a[i].mul(along.under).add(b[i].sub(a[i]).mul(along.over)),
+    under: along.under,
+  })
+}
+
+pub fn is_on_screen<n>(view: View<n>, image: [Fraction]) -> Bool {
+  image.all(x => x.over.abs().compare(exact_float(view.radius).mul(x.under)) <= 0)
+}
+
+// The slow model of a cut. It tries a segment's ends, and every place where it meets the plane of
+// one of the view's sides, and returns those that are in view, in order.
+pub fn stops_in_view<n>(view: View<n>, from: Position<n>, to: Position<n>) -> List<Fraction> {
+  (a, b) = (image_of(view.camera, from), image_of(view.camera, to))
+  var stops =
+    [0, 1].map(end => Fraction { over: Integer.from_int(end), under: Integer.from_int(1) })
+  for i in 0..n {
+    length = b[i].sub(a[i])
+    for side in [view.radius, -view.radius] {
+      over = exact_float(side).sub(a[i]).mul_int(length.sign())
+      if over.sign() > 0 and over.compare(length.abs()) < 0 {
+        stops.push(Fraction { over, under: length.abs() })
+      }
+    }
+  }
+
+  stops.retain(stop => is_on_screen(view, image_along(view.camera, from, to, stop)))
+  stops.sort_with((x, y) => x.compare(y) < 0)
+  stops
 }

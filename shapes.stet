@@ -2,11 +2,17 @@
 part of frame
 
 import ./bounds { Bounds }
+import ./segment { span_in }
 
 fn View.bounds<n>(self) -> Bounds<n> { Bounds.around(@camera.center, @world_radius()) }
 
 // The view's edge counts as inside it.
 pub fn View.shows_point<n>(self, point: Position<n>) -> Bool { @bounds().has(point) }
+
+// Whether any of the segment is in view, though its ends may not be.
+pub fn View.shows_segment<n>(self, from: Position<n>, to: Position<n>) -> Bool {
+  span_in(@bounds(), from, to) is not none
+}
 
 // Whether any of a solid box is in view. `a` and `b` are opposite corners, in any order.
 pub fn View.shows_box<n>(self, a: Position<n>, b: Position<n>) -> Bool {

@@ -3,7 +3,9 @@ import ./frame { Frame, NeedsRecentering, View }
 import ./model { exact_float, value_of }
 import ./position { Position }
 import ./rounding { Precision }
-import ./scenes { Mark, Scene, exactly, image_of, marked, plain_view, point, view_on }
+import ./scenes {
+  Mark, Scene, Stroke, stops_in_view, exactly, image_of, marked, plain_view, point, view_on,
+}
 
 fn check_point<n>(view: View<n>, marks: [Mark]) {
   (spot, radius) = (marked(view, marks), exact_float(view.radius))
@@ -101,4 +103,27 @@ test "a frame that needs recentering refuses to cut a box, even a hidden one" {
   view = view_on(point(["2^40", "0"]), 1)
   corner = each(view.camera.center, Position<2>.origin())
   expect home_frame().cut_box(view, corner, corner) fails NeedsRecentering {}
+}
+
+fn check_segment<n>(view: View<n>, stroke: Stroke) {
+  (from, to) = stroke.ends(view)
+  expect view.shows_segment(from, to) == (stops_in_view(view, from, to).size > 0)
+}
+
+test "a segment is shown just when the model finds some of it" (scene: Scene, stroke: Stroke) {
+  check_segment(scene.view<1>(), stroke)
+  check_segment(scene.view<2>(), stroke)
+  check_segment(scene.view<3>(), stroke)
+  check_segment(scene.view<4>(), stroke)
+}
+
+test "a segment that touches the view's corner is shown, and one that only just misses isn't" {
+  expect home.shows_segment(point(["0", "2000"]), point(["2000", "0"]))
+  expect not home.shows_segment(point(["0", "2000 + 2^-500"]), point(["2000", "0"]))
+}
+
+test "a view with no radius finds a stroke that goes through its one point" {
+  (from, to) = (point(["0", "0"]), point(["900", "300"]))
+  expect View { ..view_on(point(["3", "1"]), 0), radius: 0.0 }.shows_segment(from, to)
+  expect not View { ..view_on(point(["3", "1 + 2^-9000"]), 0), radius: 0.0 }.shows_segment(from, to)
 }
