@@ -2,6 +2,7 @@
 import big { Integer }
 import ./coordinate { Coordinate }
 import ./position { Position }
+import ./rounding { Precision }
 
 // The model counts units of 2^-depth, which is finer than anything that the tests compare with it.
 const depth = 6400
@@ -64,6 +65,32 @@ pub fn exact_float(x: F64) -> Integer {
   }
 
   if x < 0.0 { size.neg() } else { size }
+}
+
+// Checks that a float is the nearest to over / under, or the even one of two, by comparing it with
+// its neighbors. Returns whether it's exact, and checks that `error` covers it if not.
+pub fn expect_nearest_to<F: Precision>(
+  over: Integer,
+  under: Integer,
+  value: F,
+  error: F64,
+) -> Bool {
+  x = F64(value)
+  (neighbors, is_even) = if F.significand_bits == 24 {
+    single = F32(x)
+    ([1, -1].map(way => F64(single.nextafter(F32(way) * F32.infinity()))), single.bits() % 2 == 0)
+  } else {
+    ([1.0, -1.0].map(way => x.nextafter(way * F64.infinity())), x.bits() % 2 == 0)
+  }
+
+  miss = over.sub(exact_float(x).mul(under)).abs()
+  expect miss.compare(exact_float(error).mul(under)) <= 0
+  for neighbor in neighbors.filter(y => y.is_finite()) {
+    order = miss.compare(over.sub(exact_float(neighbor).mul(under)).abs())
+    expect order < 0 or (order == 0 and is_even)
+  }
+
+  miss.is_zero()
 }
 
 // Returns the first n values, so that one drawn input serves for several numbers of axes.

@@ -1,5 +1,7 @@
 // Rounds the difference of two coordinates to the nearest float, without allocating. All the
 // rounding is done on integers, so the float that's built at the end is exact.
+part quotient
+
 import ./coordinate {
   Coordinate, Piece, Power, base, bits_per_level, compare_pieces, level_limit, top_digit, top_level,
 }
@@ -112,7 +114,7 @@ internal fn rounded_difference<F: Precision>(
   }
 
   nearest = nearest_float<F>(a, b, zoom)
-  power = nearest.spacing + zoom
+  spec power = nearest.spacing + zoom
   prove every reach: Int {
     if is_in_range<F>(reach) and distance(truth, 0) < two_to(reach) {
       power <= reach - F.significand_bits
@@ -122,6 +124,13 @@ internal fn rounded_difference<F: Precision>(
     meaning.exponents_add(power, F.significand_bits - 1)
     if reach <= top { meaning.two_to_grows(reach, top) }
   }
+
+  rounded_from<F>(nearest, zoom)
+}
+
+// Builds the float for a number that has been rounded, or returns none if it's too large for F.
+inline fn rounded_from<F: Precision>(nearest: Nearest, zoom: Int) -> Rounded<F>? {
+  power = nearest.spacing + zoom
 
   // A count that was rounded up to 2^significand_bits carries into the exponent.
   carry = nearest.count.abs() >> F.significand_bits

@@ -1,5 +1,7 @@
 import big { Integer }
-import ./model { Digits, NearPower, built, exact, exact_float, times_power, value_of }
+import ./model {
+  Digits, NearPower, built, exact, exact_float, expect_nearest_to, times_power, value_of,
+}
 
 // Checks a float against its two neighbors, which needs no second way of rounding.
 fn expect_nearest(truth: Integer, value: F64, neighbors: [F64], is_even: Bool, error: F64) {
@@ -81,4 +83,60 @@ test "extreme zooms and levels don't overflow" {
   expect rounded_difference<F64>(huge, one, Int.max_value()) is none
   expect rounded_difference<F64>(tiny, Coordinate.zero(), Int.min_value())
     == Rounded { value: 0.0, error: 5e-324 }
+}
+
+// The floats overflow from `limit` up.
+fn check_quotient<F: Precision>(a: Coordinate, b: Coordinate, limit: Integer) {
+  (over, under) = (value_of(a).mul(exact(1)), value_of(b))
+  found = rounded_quotient<F>(a, b)
+  expect (found is none) == (over.abs().compare(limit.mul(under)) >= 0)
+  if found is some(Rounded { value, error }) {
+    expect expect_nearest_to(over, under, value, error) == (error == 0.0)
+  }
+}
+
+fn expect_quotient(a: Coordinate, b: Coordinate) {
+  check_quotient<F32>(a, b, exact((1 << 25) - 1, 103))
+  check_quotient<F64>(a, b, exact((1 << 54) - 1, 970))
+}
+
+// Any digits give a divisor, since 1 stands in for 0.
+fn divisor(digits: Digits) -> Coordinate {
+  if built(digits).is_zero() { Coordinate.from_int(1) } else { built(digits).abs() }
+}
+
+test "a quotient rounds to the nearest float" (a: Digits, b: Digits, power: NearPower) {
+  expect_quotient(built(a), divisor(b))
+  expect_quotient(built(a).shifted(power), divisor(b))
+  expect_quotient(built(a).shifted(4 * power), divisor(b))
+}
+
+test "a quotient that's a coordinate rounds as that does" (a: Digits, b: Digits, power: NearPower) {
+  (x, zero) = (built(a).shifted(4 * power), Coordinate.zero())
+  product = x.times(divisor(b))
+  expect rounded_quotient<F32>(product, divisor(b)) == rounded_difference<F32>(x, zero, 0)
+  expect rounded_quotient<F64>(product, divisor(b)) == rounded_difference<F64>(x, zero, 0)
+}
+
+test "a quotient of whole numbers rounds as the processor rounds it" (a: i32, b: u16) {
+  quotient = rounded_quotient<F64>(Coordinate.from_int(a), Coordinate.from_int(Int(b) + 1))
+  expect quotient?.value == F64(a) / F64(Int(b) + 1)
+}
+
+test "the least remainder breaks a quotient's tie, even at the floats' limits" (b: Digits) {
+  for whole in [1, -3, (1 << 24) + 1, (1 << 25) - 1, -(1 << 53) - 3, (1 << 54) - 1] {
+    for top in [-1074, -149, 0, 128, 1024] {
+      tie = Coordinate.times_power(whole, top - whole.abs().bit_width()).times(divisor(b))
+      for nudge in -1..=1 {
+        expect_quotient(tie.plus(Coordinate.times_power(nudge, -3000)), divisor(b))
+      }
+    }
+  }
+}
+
+test "a quotient of the most extreme coordinates doesn't overflow" {
+  (huge, tiny) = (Coordinate.times_power(3, 1 << 67), Coordinate.times_power(3, -(1 << 67)))
+  expect rounded_quotient<F64>(huge.times(huge), tiny) is none
+  expect rounded_quotient<F64>(tiny.times(tiny), huge) == Rounded { value: 0.0, error: 5e-324 }
+  expect rounded_quotient<F64>(huge.plus(tiny), huge)?.value == 1.0
 }
