@@ -180,6 +180,8 @@ internal fn Coordinate.shifted(self, power: Power) -> Coordinate {
 
 // The product may have pieces for every pair of theirs. It's for results that aren't kept.
 internal fn Coordinate.times(self, other: Coordinate) -> Coordinate {
+  claim result.exact() * two_to(0) == @exact() * other.exact()
+
   Coordinate { pieces: multiplied(@pieces, other.pieces) }
 }
 
@@ -187,15 +189,18 @@ internal fn Coordinate.times(self, other: Coordinate) -> Coordinate {
 fn multiplied(a: [Piece], b: [Piece]) -> List<Piece> {
   proved require is_rising(a), is_rising(b)
   decreases b.size
-  claim is_rising(result)
+  claim is_rising(result) and total(result, 0) * two_to(0) == total(a, 0) * total(b, 0)
 
   if b.is_empty() { return [] }
   if b is [piece] {
     shift = Shift.of(piece.level) else panic("no run is long enough to reach reach_limit")
+    proof meaning.total_multiplies(a, 64 * shift)
+    prove total(b, 0) == piece.digit * two_to(64 * shift) by { unfold total(b, 0) 2 }
     return combined([], a, piece.digit, shift)
   }
 
   half = b.size / 2
+  proof meaning.total_splits(b, half)
   combined(multiplied(a, b[..half]), multiplied(a, b[half..]), 1, 0)
 }
 

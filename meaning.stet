@@ -172,6 +172,44 @@ pub proof fn two_to_grows(low: Int, high: Int) {
   pow2_grows(low + (1 << 70), high + (1 << 70))
 }
 
+pub proof fn multiples_grow(count: Int, low: Int, high: Int) {
+  require count >= 0, low <= high
+  claim two_to(low) * count <= two_to(high) * count
+
+  two_to_grows(low, high)
+}
+
+// A product of two counts of grains has a factor of two_to(0) too many.
+pub proof fn powers_multiply(a: Int, b: Int) {
+  require a >= -(1 << 70), b >= -(1 << 70), a + b >= -(1 << 70)
+  claim two_to(a) * two_to(b) == two_to(a + b) * two_to(0)
+
+  if b >= 0 {
+    exponents_add(0, b)
+    exponents_add(a, b)
+  } else {
+    exponents_add(b, -b)
+    exponents_add(a + b, -b)
+  }
+}
+
+pub proof fn total_multiplies(pieces: [Piece], power: Int) {
+  require power.abs() <= 1 << 69
+  claim total(pieces, power) * two_to(0) == total(pieces, 0) * two_to(power)
+
+  if pieces.size > 0 {
+    total_multiplies(pieces[..pieces.size - 1], power)
+    powers_multiply(64 * pieces[pieces.size - 1].level, power)
+  }
+}
+
+pub proof fn total_splits(pieces: [Piece], at: Int) {
+  require 0 <= at <= pieces.size
+  claim total(pieces, 0) == total(pieces[..at], 0) + total(pieces[at..], 0)
+
+  if at < pieces.size { total_splits(pieces[..pieces.size - 1], at) }
+}
+
 // Floats that aren't negative compare as their values do.
 pub proof fn floats_are_ordered(x: F64, y: F64) {
   spec (low, high) = (decoded_f64(x), decoded_f64(y))

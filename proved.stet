@@ -242,4 +242,6 @@ fn use_frame_rules<n, F: Precision + Float>(view: View<n>, point: Position<n>) {
   frame.recenter(view)
   if draw(frame, view, point) is some((local, placement)) { _ = placement.on_screen(local.at) }
   _ = spacing_in_view(frame, view, point, 0)
+  _ = frame.cut_segment(view, point, point)
+  _ = frame.cut_box(view, point, point)
 }

@@ -130,6 +130,26 @@ internal fn rounded_difference<F: Precision>(
 
 // Builds the float for a number that has been rounded, or returns none if it's too large for F.
 inline fn rounded_from<F: Precision>(nearest: Nearest, zoom: Int) -> Rounded<F>? {
+  spec full = 1 << F.significand_bits
+  spec size = distance(nearest.count, 0)
+  spec step = two_to(nearest.spacing + zoom)
+
+  proved require size <= full, subnormal_spacing<F>() <= nearest.spacing + zoom <= 1 << 100
+  proved require nearest.spacing + zoom == subnormal_spacing<F>() or 2 * size >= full
+  claim if result is some(rounded) {
+    (float, bound) = (F.decoded(rounded.value), decoded_f64(rounded.error))
+    float.is_finite
+      and float.exact() == nearest.count * step
+      and bound.is_finite
+      and 2 * bound.exact() >= if nearest.is_exact { 0 } else { step }
+  }
+
+  claim every reach: Int {
+    if is_in_range<F>(reach) and nearest.spacing + zoom <= reach - F.significand_bits {
+      result is some(rounded) and is_fine_for(reach, rounded.value, rounded.error)
+    }
+  }
+
   power = nearest.spacing + zoom
 
   // A count that was rounded up to 2^significand_bits carries into the exponent.

@@ -3,7 +3,8 @@ import big { Integer }
 import ./coordinate { Coordinate }
 import ./frame { Frame, Local, View }
 import ./model {
-  Digit, Digits, NearPower, built_point, exact, exact_float, on_axes, times_power, value_of,
+  Digit, Digits, NearPower, built_point, exact, exact_float, expect_nearest_to, on_axes,
+  times_power, value_of,
 }
 import ./position { Position }
 import ./rounding { Precision }
@@ -142,4 +143,29 @@ pub fn stops_in_view<n>(view: View<n>, from: Position<n>, to: Position<n>) -> Li
   stops.retain(stop => is_on_screen(view, image_along(view.camera, from, to, stop)))
   stops.sort_with((x, y) => x.compare(y) < 0)
   stops
+}
+
+// Checks that some floats are the nearest to a place along a segment, with a true error bound, and
+// that they're drawn within the frame's tolerance of it.
+pub fn expect_drawn_at<n, F: Precision + Float>(
+  frame: Frame<n, F>,
+  view: View<n>,
+  local: Local<n, F>,
+  from: Position<n>,
+  to: Position<n>,
+  along: Fraction,
+) {
+  var is_exact = true
+  for i, truth in image_along(frame.camera, from, to, along) {
+    if not expect_nearest_to(truth.over, truth.under, local.at[i], local.error) { is_exact = false }
+  }
+
+  expect (local.error == 0.0) == is_exact
+
+  placement = frame.placement(view) else panic("the frame has cut a shape to this view")
+  pixels = placement.on_screen(local.at)
+  for i, truth in image_along(view.camera, from, to, along) {
+    miss = truth.over.sub(exact_float(F64(pixels[i])).mul(truth.under)).abs()
+    expect miss.compare(exact_float(frame.tolerance).mul(truth.under)) <= 0
+  }
 }

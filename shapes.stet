@@ -2,6 +2,7 @@
 part of frame
 
 import ./bounds { Bounds }
+import ./rounding { rounded_quotient }
 import ./segment { span_in }
 
 fn View.bounds<n>(self) -> Bounds<n> { Bounds.around(@camera.center, @world_radius()) }
@@ -28,6 +29,19 @@ NeedsRecentering is Shown {
   }
 }
 
+// Returns the ends of the part of a segment that's in view, in the order that they were given, or
+// none if no part is. They're only good for this view.
+pub fn Frame.cut_segment<n, F: Precision>(
+  self,
+  view: View<n>,
+  from: Position<n>,
+  to: Position<n>,
+) -> (Local<n, F>, Local<n, F>)? fails NeedsRecentering {
+  if @needs_recentering(view) { fail NeedsRecentering {} }
+  span = try span_in(view.bounds(), from, to)
+  (in_view(@local_along(from, to, span.enter)), in_view(@local_along(from, to, span.leave)))
+}
+
 // Returns the lowest and highest corners of the part of a box that's in view, or none if no part
 // is. They're only good for this view.
 pub fn Frame.cut_box<n, F: Precision>(
@@ -43,4 +57,46 @@ pub fn Frame.cut_box<n, F: Precision>(
 
 fn in_view<n, F: Precision>(local: Local<n, F>?) -> Local<n, F> {
   local else panic("a frame that isn't asking has floats for all of the view")
+}
+
+// Like `local`, for a place along a segment.
+internal fn Frame.local_along<n, F: Precision>(
+  self,
+  from: Position<n>,
+  to: Position<n>,
+  place: segment.Place,
+) -> Local<n, F>? {
+  match place {
+    :start => @local(from)
+    :split(before, after) => @local_between(from, to, before, after)
+    :end => @local(to)
+  }
+}
+
+// The point that splits a segment is a weighted mean of its ends. Only the last division rounds, so
+// the floats depend on where the point is, and not on which segment led to it.
+fn Frame.local_between<n, F: Precision>(
+  self,
+  from: Position<n>,
+  to: Position<n>,
+  before: Coordinate,
+  after: Coordinate,
+) -> Local<n, F>? {
+  weight = before.plus(after)
+  var local = Local<n, F> { at: [F.from_low_bits(0); n], error: 0.0 }
+  for i in 0..n {
+    (a, b) = (@offset_of(from, i), @offset_of(to, i))
+    rounded = try rounded_quotient<F>(a.times(after).plus(b.times(before)), weight)
+    local.at[i] = rounded.value
+    local.error = max(local.error, rounded.error)
+  }
+
+  local
+}
+
+// Returns exactly where a position is on one of the frame's axes, however far away that is.
+fn Frame.offset_of<n, F: Precision>(self, position: Position<n>, axis: Int) -> Coordinate {
+  require 0 <= axis < n
+
+  position.axes[axis].minus(@camera.center.axes[axis]).shifted(@camera.zoom)
 }

@@ -4,7 +4,8 @@ import ./model { exact_float, value_of }
 import ./position { Position }
 import ./rounding { Precision }
 import ./scenes {
-  Mark, Scene, Stroke, stops_in_view, exactly, image_of, marked, plain_view, point, view_on,
+  Mark, Scene, Stroke, stops_in_view, exactly, expect_drawn_at, image_of, marked, plain_view, point,
+  view_on,
 }
 
 fn check_point<n>(view: View<n>, marks: [Mark]) {
@@ -126,4 +127,97 @@ test "a view with no radius finds a stroke that goes through its one point" {
   (from, to) = (point(["0", "0"]), point(["900", "300"]))
   expect View { ..view_on(point(["3", "1"]), 0), radius: 0.0 }.shows_segment(from, to)
   expect not View { ..view_on(point(["3", "1 + 2^-9000"]), 0), radius: 0.0 }.shows_segment(from, to)
+}
+
+fn check_cut_segment<n, F: Precision + Float>(scene: Scene, stroke: Stroke) {
+  (view, frame) = (scene.view<n>(), scene.frame<n, F>())
+  (from, to) = stroke.ends(view)
+  cut = frame.cut_segment(view, from, to)
+  expect (cut is not none) == view.shows_segment(from, to)
+  (first, last) = cut else return
+
+  stops = stops_in_view(view, from, to)
+  expect_drawn_at(frame, view, first, from, to, stops[0])
+  expect_drawn_at(frame, view, last, from, to, stops[stops.size - 1])
+
+  // Shapes that share a corner or an edge meet without a crack.
+  if view.shows_point(from) { expect frame.local(from) == first }
+  if view.shows_point(to) { expect frame.local(to) == last }
+  expect frame.cut_segment(view, to, from) == (last, first)
+}
+
+test "a cut segment's ends are the floats nearest to the model's" (scene: Scene, stroke: Stroke) {
+  check_cut_segment<1, F32>(scene, stroke)
+  check_cut_segment<2, F32>(scene, stroke)
+  check_cut_segment<2, F64>(scene, stroke)
+}
+
+test "so are they in three dimensions, or in four" (scene: Scene, stroke: Stroke) {
+  check_cut_segment<3, F64>(scene, stroke)
+  check_cut_segment<4, F32>(scene, stroke)
+}
+
+test "a stroke is cut to a view that's far smaller than its ends' floats could resolve" {
+  view = view_on(point(["3", "1 + 2^-193"]), 200)
+  frame = Frame<2, F32>.new(view, 0.01)
+  (from, to) = (point(["0", "0"]), point(["900", "300"]))
+  expect view.shows_segment(from, to) and not view.shows_point(from) and not view.shows_point(to)
+
+  (first, last) = frame.cut_segment(view, from, to) else panic("the stroke is in view")
+  expect first.at == [F32(-1000), F32(-461.333343505859375)] and first.error > 0.0
+  expect last.at == [F32(1000), F32(205.3333282470703125)] and last.error > 0.0
+  expect frame.cut_segment(view, to, from) == (last, first)
+}
+
+// The last of these is as far out as bytes are loaded, and is beyond what `scaled` accepts.
+test "the gap between a segment's scales costs nothing, and is never refused" {
+  far = Coordinate.times_power(1, each(i128(1_000_000_000), i128(Int.max_value()), i128(1) << 67))
+  five = Coordinate.from_int(5)
+  from = Position { axes: [far.negated(), five.minus(far)] }
+  to = Position { axes: [far, five.plus(far)] }
+  expect home_frame().cut_segment(home, from, to) == (exactly(-1000, -995), exactly(995, 1000))
+}
+
+test "a segment can be cut at the deepest and the widest zoom" {
+  view = view_on(point(["0", "0"]), each(Int.max_value(), Int.min_value()))
+  (far, tiny) = (Coordinate.times_power(1, 1 << 67), Coordinate.times_power(1, -(1 << 67)))
+  (from, to) = (Position { axes: [far.negated(), tiny] }, Position { axes: [far, tiny] })
+  (first, last) = Frame<2, F32>.new(view, 0.01).cut_segment(view, from, to) else panic("it's shown")
+  expect first.at == [F32(-1000), F32(0)] and last.at == [F32(1000), F32(0)] and last.error > 0.0
+}
+
+test "a segment that only touches the view gives that point twice" {
+  (corner, to) = (exactly(1000, 1000), point(["2000", "0"]))
+  expect home_frame().cut_segment(home, point(["0", "2000"]), to) == (corner, corner)
+  expect home_frame().cut_segment(home, point(["0", "2000 + 2^-500"]), to) is none
+}
+
+test "a segment's own ends may be equal" {
+  (inside, outside) = (point(["1000", "7"]), point(["1001", "7"]))
+  expect home_frame().cut_segment(home, inside, inside) == (exactly(1000, 7), exactly(1000, 7))
+  expect home_frame().cut_segment(home, outside, outside) is none
+}
+
+test "a segment is cut in three dimensions" {
+  view = plain_view<3>()
+  (from, to) = (point(["1", "2", "3"]), point(["2^300 + 1", "2^301 + 2", "-2^299 + 3"]))
+  (first, last) = Frame<3, F64>.new(view, 0.01).cut_segment(view, from, to) else panic("it's shown")
+  expect first.at == [1.0, 2.0, 3.0] and first.error == 0.0
+  expect last.at == [500.0, 1000.0, -246.5] and last.error == 0.0
+}
+
+test "a segment is cut to the view in the frame's floats, until the frame needs recentering" {
+  var frame = home_frame()
+  (from, to) = (point(["-2^90", "8"]), point(["2^90", "8"]))
+  near = view_on(point(["100", "0"]), 1)
+  expect frame.cut_segment(near, from, to) == (exactly(-400, 8), exactly(600, 8))
+  expect frame.placement(near)?.on_screen([-400, 8]) == [F32(-1000), F32(16)]
+  expect frame.placement(near)?.on_screen([600, 8]) == [F32(1000), F32(16)]
+
+  far = view_on(point(["2^40", "0"]), 1)
+  expect far.shows_segment(from, to)
+  expect frame.cut_segment(far, from, to) fails NeedsRecentering {}
+  expect frame.cut_segment(far, from, from) fails NeedsRecentering {}
+  frame.recenter(far)
+  expect frame.cut_segment(far, from, to) == (exactly(-1000, 16), exactly(1000, 16))
 }

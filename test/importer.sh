@@ -70,6 +70,8 @@ fn use_shapes<n>(
 ) {
   Console.print("{view.shows_point(inside) and not view.shows_point(outside)}")
   Console.print("{view.shows_box(inside, outside) and view.shows_segment(inside, outside)}")
+  Console.print("{single.cut_segment(view, outside, inside)?.0.at == [F32(1000); n]}")
+  Console.print("{double.cut_segment(view, outside, inside)?.0.at == [1000.0; n]}")
   Console.print("{single.cut_box(view, outside, inside)?.1.at == [F32(1000); n]}")
   Console.print("{double.cut_box(view, outside, inside)?.1.at == [1000.0; n]}")
 }
