@@ -1,6 +1,6 @@
 // The rules that span several calls. This file is only here for its proofs, and users can't import
 // it.
-import ./frame { Frame, Local, Placement, View }
+import ./frame { Frame, Local, Placement, View, cut_outline }
 import ./meaning { decoded_f64, distance, two_to }
 import ./position { Position }
 import ./rounding { Precision, is_within, nearest_float }
@@ -222,6 +222,8 @@ proof fn error_holds_on_screen<n, F: Precision>(
 pub fn in_two_and_three_dimensions(flat: View<2>, solid: View<3>) {
   use_each_rule(flat, flat.camera.center)
   use_each_rule(solid, solid.camera.center)
+  _ = cut_outline(Frame<2, F32>.new(flat, 1.0), flat, [flat.camera.center])
+  _ = cut_outline(Frame<2, F64>.new(flat, 1.0), flat, [flat.camera.center])
 }
 
 fn use_each_rule<n>(view: View<n>, point: Position<n>) {

@@ -2,6 +2,7 @@
 part of frame
 
 import ./bounds { Bounds }
+import ./outline
 import ./rounding { rounded_quotient }
 import ./segment { span_in }
 
@@ -53,6 +54,22 @@ pub fn Frame.cut_box<n, F: Precision>(
   if @needs_recentering(view) { fail NeedsRecentering {} }
   shown = try view.bounds().overlap(a, b)
   (in_view(@local(shown.low)), in_view(@local(shown.high)))
+}
+
+// This isn't a method, since a method can't be limited to two dimensions. everyscale.stet exports
+// it.
+internal fn cut_outline<F: Precision>(
+  frame: Frame<2, F>,
+  view: View<2>,
+  corners: [Position<2>],
+) -> List<Local<2, F>>? fails NeedsRecentering {
+  if frame.needs_recentering(view) { fail NeedsRecentering {} }
+  vertices = outline.cut(view.bounds(), corners)
+  if vertices.is_empty() { return none }
+  vertices.map(vertex => in_view(match vertex {
+    :on_edge(from, to, place) => frame.local_along(from, to, place)
+    :on_border(corner) => frame.local(corner)
+  }))
 }
 
 fn in_view<n, F: Precision>(local: Local<n, F>?) -> Local<n, F> {

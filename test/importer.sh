@@ -20,12 +20,13 @@ out/main | diff "$work/expected" -
 
 # So is a program that makes every call, with both kinds of float and in several dimensions.
 cat > src/main.stet <<'END'
-import me/everyscale { Coordinate, Frame, Position, Transform, View }
+import me/everyscale { Coordinate, Frame, Position, Transform, View, cut_outline }
 
 // The three comes from outside, so that the release can't prove anything from its value.
 fn main() {
   three = Env.args().size
   use_coordinates(three)
+  use_outlines(three)
   use_dimensions<1>(three)
   use_dimensions<2>(three)
   use_dimensions<3>(three)
@@ -38,6 +39,13 @@ fn use_coordinates(three: Int) {
   y = x.plus(Coordinate.from_float(F64(three))).midpoint(zero).scaled(three).minus(x).negated()
   Console.print("{Coordinate.parse("{y}") == y and y.compare(x) < 0 and not y.is_zero()}")
   Console.print("{y.abs().to_float() == 21.0}")
+}
+
+fn use_outlines(three: Int) {
+  view = View { camera: Transform<2>.identity(), radius: 1000.0 }
+  around = [[-1, -1], [1, -1], [0, 1]].map(corner => Position.from_ints(corner).scaled(100 * three))
+  Console.print("{cut_outline(Frame<2, F32>.new(view, 0.01), view, around)?.size == 4}")
+  Console.print("{cut_outline(Frame<2, F64>.new(view, 0.01), view, around)?.size == 4}")
 }
 
 fn use_dimensions<n>(three: Int) {
