@@ -1,5 +1,5 @@
 // Times the common calls on a million points, and the rest on a coordinate with a million pieces.
-import everyscale { Coordinate, Frame, Position, Transform, View }
+import everyscale { Coordinate, Frame, Position, Transform, View, cut_outline }
 
 const count = 1_000_000
 
@@ -36,4 +36,48 @@ fn main() {
   timed("a million pieces, read", () => Int(Coordinate.parse(text) == long))
   timed("a million pieces, written", () => "{long}".size)
   timed("a million pieces, midpoint", () => long.midpoint(long.scaled(-70)).pieces.size)
+
+  time_cuts(frame, view, offsets)
+}
+
+// The view reaches 125 units from its center, and the offsets reach 1000.
+fn time_cuts(frame: Frame<2, F32>, view: View<2>, offsets: [Position<2>]) {
+  center = view.camera.center
+  inside = offsets.map(offset => center.plus(offset.scaled(-4)))
+  aside = inside.map(point => point.plus(Position.from_ints([0, 1000])))
+  across = List.filled_by(count, i => {
+    far = offsets[i].scaled(500)
+    if i % 2 == 0 { center.plus(far) } else { center.minus(offsets[i - 1].scaled(500)) }
+  })
+
+  timed("a million segments' ends to floats", () => {
+    count_segments(inside, (from, to) => frame.local(from) != frame.local(to))
+  })
+
+  for (name, ends) in [("in view", inside), ("beyond an edge", aside), ("far away", across)] {
+    timed("a million segments {name}", () => {
+      count_segments(ends, (from, to) => frame.cut_segment(view, from, to) is not none)
+    })
+  }
+
+  timed("a million corners in view", () => cut_outline(frame, view, inside)?.size else 0)
+  timed("a million corners far away", () => cut_outline(frame, view, across)?.size else 0)
+
+  // No two pairs of these pieces have the same level, so their products are as long as can be.
+  axes = [1, 1001].map(gap => List.filled_by(1000, i => "3*2^{(i + 1) * gap * 128}").join(" + "))
+  [x, y] = axes.filter_map(text => Coordinate.parse(text)) else panic("the texts are sums")
+  far = Position { axes: [x, y] }
+  timed("a segment with 1000 pieces an axis", () => {
+    Int(frame.cut_segment(view, center.minus(far), center.plus(far)) is not none)
+  })
+}
+
+// Counts the segments from one point to the next that pass a test.
+fn count_segments<E>(
+  points: [Position<2>],
+  passes: fn(Position<2>, Position<2>) -> Bool fails E,
+) -> Int fails E {
+  var total = 0
+  for i in 1..points.size { total += Int(passes(points[i - 1], points[i])) }
+  total
 }
