@@ -43,14 +43,14 @@ None.
   so that whatever is worked out from accepted text can be saved and loaded.
 - A zoom's exponent has to have an opposite, so the lowest Int is refused by `zooming`, `inverse`,
   `unapply`, a frame's `position` and the left side of `then`.
-- A view's edge counts as inside it, and a box is solid. A segment or a box is cut to nothing exactly
-  when the view doesn't show it.
-- A frame that needs recentering refuses every cut, even of a hidden shape or an empty outline. No
-  other cut is refused, even for coordinates that `scaled(0)` would refuse.
+- A view's edge counts as inside it, and a box is solid. A segment or a box is cut to nothing
+  exactly when the view doesn't show it.
+- A frame that needs recentering refuses to make a cutter, so even a hidden shape can't be cut. No
+  cut is refused after that, even for coordinates that `scaled(0)` would refuse.
 - Each end or corner of a cut shape is the floats nearest to its true place, whichever way its edge
   runs.
-- A cut outline winds round each point inside the view as the true one does. It's nothing only if the
-  true one has fewer than three corners, or neither meets the view nor winds round it. So one that
-  only touches the view gives an outline with no area.
-- A cut outline has at least three corners, and may repeat one. Each is a corner of the true outline,
-  a place where an edge meets the view's border, or a corner of the view.
+- A cut outline winds round each point inside the view as the true one does. It's nothing only if
+  the true one has fewer than three corners, or neither meets the view nor winds round it. So one
+  that only touches the view gives an outline that may have no area.
+- A cut outline has at least three corners, and may repeat one. Each is a corner of the true
+  outline, a place where an edge meets the view's border, or a corner of the view.

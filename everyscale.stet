@@ -6,7 +6,7 @@ pub module
 must only panic explicitly
 
 import ./coordinate
-import ./frame as frames
+import ./frame
 import ./position
 import ./rounding
 import ./transform
@@ -15,26 +15,26 @@ pub type Coordinate = coordinate.Coordinate
 pub type Piece = coordinate.Piece
 pub type Position<n> = position.Position<n>
 pub type Transform<n> = transform.Transform<n>
-pub type View<n> = frames.View<n>
-pub type Radius = frames.Radius
-pub type Tolerance = frames.Tolerance
-pub type Frame<n, F: rounding.Precision> = frames.Frame<n, F>
-pub type Local<n, F: rounding.Precision> = frames.Local<n, F>
-pub type Placement<n, F: rounding.Precision> = frames.Placement<n, F>
+pub type View<n> = frame.View<n>
+pub type Radius = frame.Radius
+pub type Tolerance = frame.Tolerance
+pub type Frame<n, F: rounding.Precision> = frame.Frame<n, F>
+pub type Local<n, F: rounding.Precision> = frame.Local<n, F>
+pub type Placement<n, F: rounding.Precision> = frame.Placement<n, F>
+pub type Cutter<n, F: rounding.Precision> = frame.Cutter<n, F>
 
 pub type NotFinite = coordinate.NotFinite
 pub type OutOfRange = coordinate.OutOfRange
-pub type TooCoarse = frames.TooCoarse
-pub type NeedsRecentering = frames.NeedsRecentering
+pub type TooCoarse = frame.TooCoarse
+pub type NeedsRecentering = frame.NeedsRecentering
 
 // Cuts a filled outline, whose last corner is joined to its first. The result winds round each
-// point inside the view as the given outline does, may have extra edges along the view's border,
-// and is only good for this view. It's none if there are fewer than three corners, or if the
-// outline neither meets the view nor winds round it.
+// point inside the view as the given outline does, and may have extra edges along the view's
+// border. It's none if there are fewer than three corners, or if the outline neither meets the view
+// nor winds round it.
 pub fn cut_outline<F: rounding.Precision>(
-  frame: Frame<2, F>,
-  view: View<2>,
+  cutter: Cutter<2, F>,
   corners: [Position<2>],
-) -> List<Local<2, F>>? fails NeedsRecentering {
-  frames.cut_outline(frame, view, corners)
+) -> List<Local<2, F>>? {
+  frame.cut_outline(cutter, corners)
 }

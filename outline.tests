@@ -1,5 +1,5 @@
 import big { Integer }
-import ./frame { Frame, Local, NeedsRecentering, View, cut_outline }
+import ./frame { Cutter, Frame, Local, View, cut_outline }
 import ./model { exact, exact_float, value_of }
 import ./rounding { Precision }
 import ./scenes {
@@ -66,7 +66,7 @@ fn edge_of(vertex: Vertex) -> (Position<2>, Position<2>, Fraction) {
 
 fn check_outline<F: Precision + Float>(frame: Frame<2, F>, view: View<2>, corners: [Position<2>]) {
   vertices = cut(Bounds.around(view.camera.center, view.world_radius()), corners)
-  drawn = cut_outline(frame, view, corners)
+  drawn = cut_outline(frame.cutter(view), corners)
   truth = corners.map(corner => spot_of(view, corner))
   meets = List
     .filled_by(corners.size, i => {
@@ -103,7 +103,10 @@ test "a cut outline is in view, and winds as the true one does" (scene: Scene, d
 
 const home = plain_view<2>()
 
-fn home_frame() -> Frame<2, F32> { Frame<2, F32>.new(home, 0.01) }
+const home_frame = Frame<2, F32>.new(home, 0.01)
+
+fn home_cutter() -> Cutter<2, F32> { home_frame.cutter(home) }
+
 fn whole(corners: [[Int; 2]]) -> List<Position<2>> { corners.map(xy => Position.from_ints(xy)) }
 
 // Each coordinate is beyond an edge, on one, or between them, and the uneven steps send edges past
@@ -116,7 +119,7 @@ test "so is every triangle on a grid around the view" {
   for i in 0..points.size {
     for j in i..points.size {
       for k in i..points.size {
-        check_outline(home_frame(), home, [points[i], points[j], points[k]])
+        check_outline(home_frame, home, [points[i], points[j], points[k]])
       }
     }
   }
@@ -135,12 +138,12 @@ test "so is an outline that goes round and round the view, and doubles back" (st
     corners.push([1000 * x, 1000 * y])
   }
 
-  check_outline(home_frame(), home, whole(corners))
+  check_outline(home_frame, home, whole(corners))
 }
 
 // Returns the corners of a cut outline without their repeats.
 fn cut_at_home(corners: [Position<2>]) -> List<Local<2, F32>> {
-  var locals = cut_outline(home_frame(), home, corners) else panic("the outline is in view")
+  var locals = cut_outline(home_cutter(), corners) else panic("the outline is in view")
   locals.dedup()
   locals
 }
@@ -164,40 +167,31 @@ test "a huge triangle is cut to the half of the view that it fills, or to all of
 test "an outline with the view in its notch gives nothing" {
   outside = whole([[-3000, 3000], [-3000, -3000], [3000, -3000], [3000, 3000]])
   notch = whole([[2000, 3000], [2000, -2000], [-2000, -2000], [-2000, 3000]])
-  expect cut_outline(home_frame(), home, outside[1..] + notch + outside[..1]) is none
+  expect cut_outline(home_cutter(), outside[1..] + notch + outside[..1]) is none
 }
 
 test "an outline that goes round the view twice still does, so even-odd filling leaves it empty" {
   lap = whole([[-3000, -3000], [3000, -3000], [3000, 3000], [-3000, 3000]])
   expect cut_at_home(lap + lap) == view_corners[..] + view_corners[..]
-  expect cut_outline(home_frame(), home, lap + lap.reversed()) is none
+  expect cut_outline(home_cutter(), lap + lap.reversed()) is none
 }
 
 test "an outline that's wholly in view comes back corner for corner, repeats and all" {
   corners = whole([[5, 5], [5, 5], [1000, -1000], [1000, 1000], [1000, -1000], [5, 5]])
-  expect cut_outline(home_frame(), home, corners) == corners.filter_map(c => home_frame().local(c))
+  expect cut_outline(home_cutter(), corners) == corners.filter_map(c => home_frame.local(c))
 }
 
 test "fewer than three corners give nothing" {
-  expect cut_outline(home_frame(), home, whole([[0, 0], [5, 5]])[..each(0..3)]) is none
+  expect cut_outline(home_cutter(), whole([[0, 0], [5, 5]])[..each(0..3)]) is none
 }
 
 test "outlines that share an edge are cut at the same floats as that segment" {
   view = view_on(point(["3", "1 + 2^-193"]), 200)
   frame = Frame<2, F32>.new(view, 0.01)
   [from, to, above, below] = whole([[0, 0], [900, 300], [0, 300], [900, 0]]) else panic("it's four")
-  (first, last) = frame.cut_segment(view, from, to) else panic("the edge is in view")
+  (first, last) = frame.cutter(view).cut_segment(from, to) else panic("the edge is in view")
   for corners in [[from, to, above], [to, from, below]] {
-    locals = cut_outline(frame, view, corners) else panic("the edge is in view")
+    locals = cut_outline(frame.cutter(view), corners) else panic("the edge is in view")
     expect locals.has(first) and locals.has(last)
   }
-}
-
-test "a frame that needs recentering refuses to cut an outline, even an empty one" {
-  corners = whole([[0, 0], [5, 5], [0, 5]])[..each(0, 3)]
-  expect cut_outline(
-    home_frame(),
-    view_on(point(["2^40", "0"]), 1),
-    corners,
-  ) fails NeedsRecentering {}
 }

@@ -222,8 +222,8 @@ proof fn error_holds_on_screen<n, F: Precision>(
 pub fn in_two_and_three_dimensions(flat: View<2>, solid: View<3>) {
   use_each_rule(flat, flat.camera.center)
   use_each_rule(solid, solid.camera.center)
-  _ = cut_outline(Frame<2, F32>.new(flat, 1.0), flat, [flat.camera.center])
-  _ = cut_outline(Frame<2, F64>.new(flat, 1.0), flat, [flat.camera.center])
+  _ = cut_outline(Frame<2, F32>.new(flat, 1.0).cutter(flat), [flat.camera.center])
+  _ = cut_outline(Frame<2, F64>.new(flat, 1.0).cutter(flat), [flat.camera.center])
 }
 
 fn use_each_rule<n>(view: View<n>, point: Position<n>) {
@@ -244,6 +244,6 @@ fn use_frame_rules<n, F: Precision + Float>(view: View<n>, point: Position<n>) {
   frame.recenter(view)
   if draw(frame, view, point) is some((local, placement)) { _ = placement.on_screen(local.at) }
   _ = spacing_in_view(frame, view, point, 0)
-  _ = frame.cut_segment(view, point, point)
-  _ = frame.cut_box(view, point, point)
+  _ = frame.cutter(view).cut_segment(point, point)
+  _ = frame.cutter(view).cut_box(point, point)
 }

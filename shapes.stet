@@ -30,45 +30,54 @@ NeedsRecentering is Shown {
   }
 }
 
+// Cuts shapes to one view, in a frame's floats. What it gives is only good for that view.
+pub type Cutter<n, F: Precision> {
+  pub readonly frame: read Frame<n, F>,
+  pub readonly view: read View<n>,
+  bounds: Bounds<n>,
+}
+
+// Does the work that every cut to this view shares, which reads each of the cameras' pieces.
+pub fn Frame.cutter<n, F: Precision>(self, view: View<n>) -> Cutter<n, F> fails NeedsRecentering {
+  if @needs_recentering(view) { fail NeedsRecentering {} }
+  Cutter { frame: self, view, bounds: view.bounds() }
+}
+
 // Returns the ends of the part of a segment that's in view, in the order that they were given, or
-// none if no part is. They're only good for this view.
-pub fn Frame.cut_segment<n, F: Precision>(
+// none if no part is.
+pub fn Cutter.cut_segment<n, F: Precision>(
   self,
-  view: View<n>,
   from: Position<n>,
   to: Position<n>,
-) -> (Local<n, F>, Local<n, F>)? fails NeedsRecentering {
-  if @needs_recentering(view) { fail NeedsRecentering {} }
-  span = try span_in(view.bounds(), from, to)
-  (in_view(@local_along(from, to, span.enter)), in_view(@local_along(from, to, span.leave)))
+) -> (Local<n, F>, Local<n, F>)? {
+  span = try span_in(@bounds, from, to)
+  (
+    in_view(@frame.local_along(from, to, span.enter)),
+    in_view(@frame.local_along(from, to, span.leave)),
+  )
 }
 
 // Returns the lowest and highest corners of the part of a box that's in view, or none if no part
-// is. They're only good for this view.
-pub fn Frame.cut_box<n, F: Precision>(
+// is.
+pub fn Cutter.cut_box<n, F: Precision>(
   self,
-  view: View<n>,
   a: Position<n>,
   b: Position<n>,
-) -> (Local<n, F>, Local<n, F>)? fails NeedsRecentering {
-  if @needs_recentering(view) { fail NeedsRecentering {} }
-  shown = try view.bounds().overlap(a, b)
-  (in_view(@local(shown.low)), in_view(@local(shown.high)))
+) -> (Local<n, F>, Local<n, F>)? {
+  shown = try @bounds.overlap(a, b)
+  (in_view(@frame.local(shown.low)), in_view(@frame.local(shown.high)))
 }
 
-// This isn't a method, since a method can't be limited to two dimensions. everyscale.stet exports
-// it.
+// everyscale.stet exports this. It isn't a method, since one can't be limited to two dimensions.
 internal fn cut_outline<F: Precision>(
-  frame: Frame<2, F>,
-  view: View<2>,
+  cutter: Cutter<2, F>,
   corners: [Position<2>],
-) -> List<Local<2, F>>? fails NeedsRecentering {
-  if frame.needs_recentering(view) { fail NeedsRecentering {} }
-  vertices = outline.cut(view.bounds(), corners)
+) -> List<Local<2, F>>? {
+  vertices = outline.cut(cutter.bounds, corners)
   if vertices.is_empty() { return none }
   vertices.map(vertex => in_view(match vertex {
-    :on_edge(from, to, place) => frame.local_along(from, to, place)
-    :on_border(corner) => frame.local(corner)
+    :on_edge(from, to, place) => cutter.frame.local_along(from, to, place)
+    :on_border(corner) => cutter.frame.local(corner)
   }))
 }
 

@@ -1,5 +1,5 @@
 import ./coordinate { Coordinate }
-import ./frame { Frame, NeedsRecentering, View }
+import ./frame { Cutter, Frame, NeedsRecentering, View }
 import ./model { exact_float, value_of }
 import ./position { Position }
 import ./rounding { Precision }
@@ -53,7 +53,7 @@ test "a box is solid, so one that surrounds the view is shown" {
 fn check_cut_box<n, F: Precision>(scene: Scene, first: [Mark], second: [Mark]) {
   (view, frame) = (scene.view<n>(), scene.frame<n, F>())
   (a, b) = (marked(view, first), marked(view, second))
-  cut = frame.cut_box(view, a, b)
+  cut = frame.cutter(view).cut_box(a, b)
   expect (cut is not none) == view.shows_box(a, b)
   (low, high) = cut else return
 
@@ -79,31 +79,37 @@ test "a box is cut to its overlap with the view" (scene: Scene, a: [Mark; 4], b:
 
 const home = plain_view<2>()
 
-fn home_frame() -> Frame<2, F32> { Frame<2, F32>.new(home, 0.01) }
+const home_frame = Frame<2, F32>.new(home, 0.01)
+
+fn home_cutter() -> Cutter<2, F32> { home_frame.cutter(home) }
 
 test "a box's corners may be far away, and in any order" {
   (a, b) = (point(["2^400", "-7"]), point(["20", "2^400"]))
-  expect home_frame().cut_box(home, a, b) == (exactly(20, -7), exactly(1000, 1000))
-  expect home_frame().cut_box(home, b, a) == (exactly(20, -7), exactly(1000, 1000))
+  expect home_cutter().cut_box(a, b) == (exactly(20, -7), exactly(1000, 1000))
+  expect home_cutter().cut_box(b, a) == (exactly(20, -7), exactly(1000, 1000))
 }
 
 test "a box is in view though its diagonal isn't" {
   (a, b) = (point(["0", "2000 + 2^-500"]), point(["2000", "0"]))
   expect home.shows_box(a, b)
-  expect home_frame().cut_box(home, a, b) == (exactly(0, 0), exactly(1000, 1000))
+  expect home_cutter().cut_box(a, b) == (exactly(0, 0), exactly(1000, 1000))
 }
 
 test "a box that only touches the view is cut flat" {
   far = point(["2^90", "2^90"])
-  expect home_frame().cut_box(home, point(["1000", "5"]), far)
-    == (exactly(1000, 5), exactly(1000, 1000))
-  expect home_frame().cut_box(home, point(["1000 + 2^-500", "5"]), far) is none
+  expect home_cutter().cut_box(point(["1000", "5"]), far) == (exactly(1000, 5), exactly(1000, 1000))
+  expect home_cutter().cut_box(point(["1000 + 2^-500", "5"]), far) is none
 }
 
-test "a frame that needs recentering refuses to cut a box, even a hidden one" {
-  view = view_on(point(["2^40", "0"]), 1)
-  corner = each(view.camera.center, Position<2>.origin())
-  expect home_frame().cut_box(view, corner, corner) fails NeedsRecentering {}
+test "cutting is refused just when the frame needs recentering" {
+  // F32s under 2^16 are at most 2^-8 apart, which is half of the tolerance once that's rounded
+  // down.
+  limit = (1 << 16) - 1000
+  (near, far) =
+    (view_on(Position.from_ints([0, limit - 1]), 0), view_on(Position.from_ints([0, limit]), 0))
+  expect not home_frame.needs_recentering(near) and home_frame.needs_recentering(far)
+  expect home_frame.cutter(near) succeeds
+  expect home_frame.cutter(far) fails NeedsRecentering {}
 }
 
 fn check_segment<n>(view: View<n>, stroke: Stroke) {
@@ -132,7 +138,7 @@ test "a view with no radius finds a stroke that goes through its one point" {
 fn check_cut_segment<n, F: Precision + Float>(scene: Scene, stroke: Stroke) {
   (view, frame) = (scene.view<n>(), scene.frame<n, F>())
   (from, to) = stroke.ends(view)
-  cut = frame.cut_segment(view, from, to)
+  cut = frame.cutter(view).cut_segment(from, to)
   expect (cut is not none) == view.shows_segment(from, to)
   (first, last) = cut else return
 
@@ -143,7 +149,7 @@ fn check_cut_segment<n, F: Precision + Float>(scene: Scene, stroke: Stroke) {
   // Shapes that share a corner or an edge meet without a crack.
   if view.shows_point(from) { expect frame.local(from) == first }
   if view.shows_point(to) { expect frame.local(to) == last }
-  expect frame.cut_segment(view, to, from) == (last, first)
+  expect frame.cutter(view).cut_segment(to, from) == (last, first)
 }
 
 test "a cut segment's ends are the floats nearest to the model's" (scene: Scene, stroke: Stroke) {
@@ -163,10 +169,10 @@ test "a stroke is cut to a view that's far smaller than its ends' floats could r
   (from, to) = (point(["0", "0"]), point(["900", "300"]))
   expect view.shows_segment(from, to) and not view.shows_point(from) and not view.shows_point(to)
 
-  (first, last) = frame.cut_segment(view, from, to) else panic("the stroke is in view")
+  (first, last) = frame.cutter(view).cut_segment(from, to) else panic("the stroke is in view")
   expect first.at == [F32(-1000), F32(-461.333343505859375)] and first.error > 0.0
   expect last.at == [F32(1000), F32(205.3333282470703125)] and last.error > 0.0
-  expect frame.cut_segment(view, to, from) == (last, first)
+  expect frame.cutter(view).cut_segment(to, from) == (last, first)
 }
 
 // The last of these is as far out as bytes are loaded, and is beyond what `scaled` accepts.
@@ -175,49 +181,50 @@ test "the gap between a segment's scales costs nothing, and is never refused" {
   five = Coordinate.from_int(5)
   from = Position { axes: [far.negated(), five.minus(far)] }
   to = Position { axes: [far, five.plus(far)] }
-  expect home_frame().cut_segment(home, from, to) == (exactly(-1000, -995), exactly(995, 1000))
+  expect home_cutter().cut_segment(from, to) == (exactly(-1000, -995), exactly(995, 1000))
 }
 
 test "a segment can be cut at the deepest and the widest zoom" {
   view = view_on(point(["0", "0"]), each(Int.max_value(), Int.min_value()))
   (far, tiny) = (Coordinate.times_power(1, 1 << 67), Coordinate.times_power(1, -(1 << 67)))
   (from, to) = (Position { axes: [far.negated(), tiny] }, Position { axes: [far, tiny] })
-  (first, last) = Frame<2, F32>.new(view, 0.01).cut_segment(view, from, to) else panic("it's shown")
+  (first, last) =
+    Frame<2, F32>.new(view, 0.01).cutter(view).cut_segment(from, to) else panic("it's shown")
   expect first.at == [F32(-1000), F32(0)] and last.at == [F32(1000), F32(0)] and last.error > 0.0
 }
 
 test "a segment that only touches the view gives that point twice" {
   (corner, to) = (exactly(1000, 1000), point(["2000", "0"]))
-  expect home_frame().cut_segment(home, point(["0", "2000"]), to) == (corner, corner)
-  expect home_frame().cut_segment(home, point(["0", "2000 + 2^-500"]), to) is none
+  expect home_cutter().cut_segment(point(["0", "2000"]), to) == (corner, corner)
+  expect home_cutter().cut_segment(point(["0", "2000 + 2^-500"]), to) is none
 }
 
 test "a segment's own ends may be equal" {
   (inside, outside) = (point(["1000", "7"]), point(["1001", "7"]))
-  expect home_frame().cut_segment(home, inside, inside) == (exactly(1000, 7), exactly(1000, 7))
-  expect home_frame().cut_segment(home, outside, outside) is none
+  expect home_cutter().cut_segment(inside, inside) == (exactly(1000, 7), exactly(1000, 7))
+  expect home_cutter().cut_segment(outside, outside) is none
 }
 
 test "a segment is cut in three dimensions" {
   view = plain_view<3>()
   (from, to) = (point(["1", "2", "3"]), point(["2^300 + 1", "2^301 + 2", "-2^299 + 3"]))
-  (first, last) = Frame<3, F64>.new(view, 0.01).cut_segment(view, from, to) else panic("it's shown")
+  (first, last) =
+    Frame<3, F64>.new(view, 0.01).cutter(view).cut_segment(from, to) else panic("it's shown")
   expect first.at == [1.0, 2.0, 3.0] and first.error == 0.0
   expect last.at == [500.0, 1000.0, -246.5] and last.error == 0.0
 }
 
 test "a segment is cut to the view in the frame's floats, until the frame needs recentering" {
-  var frame = home_frame()
+  var frame = home_frame
   (from, to) = (point(["-2^90", "8"]), point(["2^90", "8"]))
   near = view_on(point(["100", "0"]), 1)
-  expect frame.cut_segment(near, from, to) == (exactly(-400, 8), exactly(600, 8))
+  expect frame.cutter(near).cut_segment(from, to) == (exactly(-400, 8), exactly(600, 8))
   expect frame.placement(near)?.on_screen([-400, 8]) == [F32(-1000), F32(16)]
   expect frame.placement(near)?.on_screen([600, 8]) == [F32(1000), F32(16)]
 
   far = view_on(point(["2^40", "0"]), 1)
   expect far.shows_segment(from, to)
-  expect frame.cut_segment(far, from, to) fails NeedsRecentering {}
-  expect frame.cut_segment(far, from, from) fails NeedsRecentering {}
+  expect frame.cutter(far) fails NeedsRecentering {}
   frame.recenter(far)
-  expect frame.cut_segment(far, from, to) == (exactly(-1000, 16), exactly(1000, 16))
+  expect frame.cutter(far).cut_segment(from, to) == (exactly(-1000, 16), exactly(1000, 16))
 }

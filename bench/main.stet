@@ -43,6 +43,7 @@ fn main() {
 // The view reaches 125 units from its center, and the offsets reach 1000.
 fn time_cuts(frame: Frame<2, F32>, view: View<2>, offsets: [Position<2>]) {
   center = view.camera.center
+  cutter = frame.cutter(view)
   inside = offsets.map(offset => center.plus(offset.scaled(-4)))
   aside = inside.map(point => point.plus(Position.from_ints([0, 1000])))
   across = List.filled_by(count, i => {
@@ -56,19 +57,19 @@ fn time_cuts(frame: Frame<2, F32>, view: View<2>, offsets: [Position<2>]) {
 
   for (name, ends) in [("in view", inside), ("beyond an edge", aside), ("far away", across)] {
     timed("a million segments {name}", () => {
-      count_segments(ends, (from, to) => frame.cut_segment(view, from, to) is not none)
+      count_segments(ends, (from, to) => cutter.cut_segment(from, to) is not none)
     })
   }
 
-  timed("a million corners in view", () => cut_outline(frame, view, inside)?.size else 0)
-  timed("a million corners far away", () => cut_outline(frame, view, across)?.size else 0)
+  timed("a million corners in view", () => cut_outline(cutter, inside)?.size else 0)
+  timed("a million corners far away", () => cut_outline(cutter, across)?.size else 0)
 
   // No two pairs of these pieces have the same level, so their products are as long as can be.
   axes = [1, 1001].map(gap => List.filled_by(1000, i => "3*2^{(i + 1) * gap * 128}").join(" + "))
   [x, y] = axes.filter_map(text => Coordinate.parse(text)) else panic("the texts are sums")
   far = Position { axes: [x, y] }
   timed("a segment with 1000 pieces an axis", () => {
-    Int(frame.cut_segment(view, center.minus(far), center.plus(far)) is not none)
+    Int(cutter.cut_segment(center.minus(far), center.plus(far)) is not none)
   })
 }
 

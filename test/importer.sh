@@ -44,8 +44,8 @@ fn use_coordinates(three: Int) {
 fn use_outlines(three: Int) {
   view = View { camera: Transform<2>.identity(), radius: 1000.0 }
   around = [[-1, -1], [1, -1], [0, 1]].map(corner => Position.from_ints(corner).scaled(100 * three))
-  Console.print("{cut_outline(Frame<2, F32>.new(view, 0.01), view, around)?.size == 4}")
-  Console.print("{cut_outline(Frame<2, F64>.new(view, 0.01), view, around)?.size == 4}")
+  Console.print("{cut_outline(Frame<2, F32>.new(view, 0.01).cutter(view), around)?.size == 4}")
+  Console.print("{cut_outline(Frame<2, F64>.new(view, 0.01).cutter(view), around)?.size == 4}")
 }
 
 fn use_dimensions<n>(three: Int) {
@@ -78,10 +78,10 @@ fn use_shapes<n>(
 ) {
   Console.print("{view.shows_point(inside) and not view.shows_point(outside)}")
   Console.print("{view.shows_box(inside, outside) and view.shows_segment(inside, outside)}")
-  Console.print("{single.cut_segment(view, outside, inside)?.0.at == [F32(1000); n]}")
-  Console.print("{double.cut_segment(view, outside, inside)?.0.at == [1000.0; n]}")
-  Console.print("{single.cut_box(view, outside, inside)?.1.at == [F32(1000); n]}")
-  Console.print("{double.cut_box(view, outside, inside)?.1.at == [1000.0; n]}")
+  Console.print("{single.cutter(view).cut_segment(outside, inside)?.0.at == [F32(1000); n]}")
+  Console.print("{double.cutter(view).cut_segment(outside, inside)?.0.at == [1000.0; n]}")
+  Console.print("{single.cutter(view).cut_box(outside, inside)?.1.at == [F32(1000); n]}")
+  Console.print("{double.cutter(view).cut_box(outside, inside)?.1.at == [1000.0; n]}")
 }
 END
 
@@ -99,3 +99,19 @@ test "$(out/main a b c | sort -u)" = true
 printf 'must terminate\n\n' | cat - src/main.stet > "$work/strict.stet"
 cp "$work/strict.stet" src/main.stet
 stet release
+
+# A cutter can't be used once its view has changed, or its frame has been recentered.
+for change in 'view.camera.zoom = 1' 'frame.recenter(view)'; do
+  cat > src/main.stet <<END
+import me/everyscale { Frame, Position, Transform, View }
+
+fn main() {
+  var view = View { camera: Transform<2>.identity(), radius: 1000.0 }
+  var frame = Frame<2, F32>.new(view, 0.01)
+  cutter = frame.cutter(view)
+  $change
+  Console.print("{cutter.cut_box(Position.origin(), Position.origin()) is none}")
+}
+END
+  stet check 2>&1 | grep -q borrow-conflict || { echo "a cutter outlived $change"; exit 1; }
+done
