@@ -1,5 +1,6 @@
 // Two probes drift a millimeter apart, about 10^60 meters from home. A camera dives toward them
-// from a view of the whole universe, and draws them with F32s, as a GPU would.
+// from a view of the whole universe, and draws them with F32s, as a GPU would. Then another dives
+// on a stroke, until its ends are far too distant for any float.
 import everyscale { Frame, Position, Transform, View }
 
 // The screen reaches 1000 pixels from its middle, and nothing may be a hundredth of a pixel off.
@@ -12,6 +13,11 @@ fn vertices(frame: Frame<2, F32>, points: [Position<2>]) -> List<[F32; 2]> {
 }
 
 fn main() {
+  dive_on_probes()
+  dive_on_stroke()
+}
+
+fn dive_on_probes() {
   first = Position.from_floats([1e60, -3e59])
   second = first.plus(Position.from_floats([0.001, 0.0]))
   probes = [first, second]
@@ -44,3 +50,29 @@ fn main() {
 
   Console.print("The frame was recentered {recenterings} times in 208 zooms.")
 }
+
+fn dive_on_stroke() {
+  (from, to) = (Position.from_ints([0, 0]), Position.from_ints([900, 300]))
+
+  // The camera is centered so near the stroke that the gap only shows at the end of the dive.
+  center = Position.from_ints([3, 1]).plus(Position.from_ints([0, 1]).scaled(-193))
+  var view = View { camera: Transform { center, zoom: 0 }, radius }
+  var frame = Frame<2, F32>.new(view, tolerance)
+
+  for zoom in 0..=204 {
+    view.camera.zoom = zoom
+    if frame.needs_recentering(view) { frame.recenter(view) }
+    placement = frame.placement(view) else panic("the frame was just checked")
+
+    // Unlike the probes' floats, a cut belongs to one view, so it's made again for each.
+    line = if frame.cutter(view).cut_segment(from, to) is some((first, last)) {
+      "runs from {shown(placement.on_screen(first.at))} to {shown(placement.on_screen(last.at))}"
+    } else {
+      "is out of view"
+    }
+
+    if [0, 30, 125, 200, 204].has(zoom) { Console.print("At zoom 2^{zoom}, the stroke {line}.") }
+  }
+}
+
+fn shown(pixel: [F32; 2]) -> Text { "({pixel[0].to_fixed(2)}, {pixel[1].to_fixed(2)})" }
