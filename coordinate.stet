@@ -118,7 +118,12 @@ pub fn Coordinate.to_float(self) -> F64? {
   rounded_difference<F64>(self, Coordinate.zero(), 0)?.value
 }
 
-pub fn Coordinate.is_zero(self) -> Bool { @pieces.is_empty() }
+pub fn Coordinate.is_zero(self) -> Bool {
+  claim result == (@exact() == 0)
+
+  proof if @exact() == 0 { meaning.one_form(@pieces, []) }
+  @pieces.is_empty()
+}
 
 pub fn Coordinate.plus(self, offset: Coordinate) -> Coordinate {
   claim result.exact() == @exact() + offset.exact()

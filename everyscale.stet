@@ -10,6 +10,9 @@ import ./frame
 import ./position
 import ./rounding
 import ./transform
+import ./meaning
+
+pub type Ratio = meaning.Ratio
 
 pub type Coordinate = coordinate.Coordinate
 pub type Piece = coordinate.Piece

@@ -50,6 +50,19 @@ pub spec fn decoded_f32(x: F32) -> Decoded {
   }
 }
 
+// Any place along a segment, as the ratio of the two parts that it divides the segment into.
+pub spec data Ratio { before: Int, after: Int }
+
+pub spec fn Ratio.is_valid(self) -> Bool { @before >= 0 and @after >= 0 and @weight() > 0 }
+pub spec fn Ratio.weight(self) -> Int { @before + @after }
+
+// The place's coordinate, times the weight, on a segment from a to b.
+pub spec fn Ratio.mix(self, a: Int, b: Int) -> Int { a * @after + b * @before }
+
+pub spec fn Ratio.is_at_most(self, other: Ratio) -> Bool {
+  @before * other.after <= other.before * @after
+}
+
 pub spec fn is_rising(pieces: [Piece]) -> Bool {
   every j in 0..pieces.size {
     every i in 0..j { pieces[i].level < pieces[j].level }
@@ -110,6 +123,32 @@ pub proof fn two_to_is_scaled(exponent: Int, n: Int) {
 pub proof fn sign_is_kept(scaled: Int, value: Int, power: Int) {
   require is_scaled(scaled, value, power)
   claim sign(scaled) == sign(value)
+}
+
+pub proof fn gap_is_scaled(a: [Piece], b: [Piece], power: Int, n: Int) {
+  require power.abs() <= 1 << 68, n.abs() <= 1 << 68
+  claim is_scaled(total(a, power + n) - total(b, power + n), total(a, power) - total(b, power), n)
+
+  total_is_scaled(a, power, n)
+  total_is_scaled(b, power, n)
+}
+
+// A place along a segment compares with a number in the same way before and after they're scaled.
+pub proof fn mix_scales(ratio: Ratio, plain: (Int, Int, Int), scaled: (Int, Int, Int), n: Int) {
+  spec gap = ratio.mix(plain.0, plain.1) - plain.2 * ratio.weight()
+  spec scaled_gap = ratio.mix(scaled.0, scaled.1) - scaled.2 * ratio.weight()
+
+  require is_scaled(scaled.0, plain.0, n), is_scaled(scaled.1, plain.1, n)
+  require is_scaled(scaled.2, plain.2, n)
+
+  claim sign(scaled_gap) == sign(gap)
+
+  sign_is_kept(scaled_gap, gap, n)
+}
+
+pub proof fn places_are_ordered(a: Ratio, b: Ratio, c: Ratio) {
+  require a.is_valid(), b.is_valid(), c.is_valid()
+  claim if a.is_at_most(b) and b.is_at_most(c) { a.is_at_most(c) }
 }
 
 pub proof fn distance_scales(a: [Piece], b: [Piece], power: Int, limit: Int, n: Int) {

@@ -235,6 +235,7 @@ fn use_each_rule<n>(view: View<n>, point: Position<n>) {
   _ = zoom(view.camera.zoom, point, point)
   _ = compose(view.camera, view.camera, point)
   _ = undo(view.camera, point)
+  _ = view.shows_point(point) and view.shows_segment(point, point) and view.shows_box(point, point)
   use_frame_rules<n, F32>(view, point)
   use_frame_rules<n, F64>(view, point)
 }

@@ -182,7 +182,7 @@ fn divided(a: Coordinate, b: Coordinate, guess: Whole) -> Division {
     rest = rest.minus(b)
   }
 
-  Division { whole, is_exact: compare_pieces(rest.pieces, []) == 0 }
+  Division { whole, is_exact: rest.is_zero() }
 }
 
 proof fn exponents_subtract(a: Int, b: Int, a_top: Int, b_top: Int) {

@@ -2,13 +2,26 @@
 // fractions, which no coordinate can hold, so they're kept as ratios.
 import ./bounds { Bounds, Side }
 import ./coordinate { Coordinate }
+import ./meaning { Ratio, distance, two_to }
 import ./position { Position }
 
 // A place along a segment. `split` divides it into two parts whose lengths are in that ratio.
 internal type Place = start | split(before: Coordinate, after: Coordinate) | end
 
+internal spec fn Place.ratio(self) -> Ratio {
+  match self {
+    :start => Ratio { before: 0, after: 1 }
+    :split(before, after) => Ratio { before: before.exact(), after: after.exact() }
+    :end => Ratio { before: 1, after: 0 }
+  }
+}
+
 // Whether self is no further along the segment than the other.
 internal fn Place.is_at_most(self, other: Place) -> Bool {
+  claim if @ratio().is_valid() and other.ratio().is_valid() {
+    result == @ratio().is_at_most(other.ratio())
+  }
+
   match (self, other) {
     (:start, _) | (_, :end) => true
     (:end, :start) => false
@@ -18,31 +31,124 @@ internal fn Place.is_at_most(self, other: Place) -> Bool {
   }
 }
 
+spec fn crossing_ratio(from: Int, to: Int, edge: Int) -> Ratio {
+  Ratio { before: distance(edge, from), after: distance(to, edge) }
+}
+
 // Returns the place where a coordinate passes an edge, on its way from `from` to `to`.
 internal fn crossing(from: Coordinate, to: Coordinate, edge: Coordinate) -> Place {
+  claim result.ratio() == crossing_ratio(from.exact(), to.exact(), edge.exact())
+
   :split(edge.minus(from).abs(), to.minus(edge).abs())
 }
 
 // A part of a segment. Its two ends may be the same place.
 internal data Span { enter: Place, leave: Place }
 
-// Returns the part of the segment that's in bounds, if any is. On each axis, an end that's beyond
-// an edge cuts off all that's on its side of the crossing.
+internal spec fn Span.is_valid(self) -> Bool {
+  @enter.ratio().is_valid() and @leave.ratio().is_valid()
+}
+
+internal spec fn Span.has(self, place: Ratio) -> Bool {
+  @enter.ratio().is_at_most(place) and place.is_at_most(@leave.ratio())
+}
+
+// Returns the part of the segment that's in bounds, if any is.
 internal fn span_in<n>(bounds: Bounds<n>, from: Position<n>, to: Position<n>) -> Span? {
-  if bounds.hides_both(from, to) { return none }
+  claim if bounds.is_ordered() and result is some(span) {
+    span.is_valid() and span.has(span.enter.ratio()) and span.has(span.leave.ratio())
+  }
+
+  claim every place: Ratio {
+    if bounds.is_ordered() and place.is_valid() {
+      (result is some(span) and span.has(place))
+        == every i in 0..n { bounds.spans(from, to, place, i) }
+    }
+  }
+
+  if bounds.hides_both(from, to) {
+    prove every place: Ratio {
+      every i in 0..n {
+        if place.is_valid() and bounds.spans(from, to, place, i) {
+          max(from.exact(i), to.exact(i)) >= bounds.low.exact(i)
+            and min(from.exact(i), to.exact(i)) <= bounds.high.exact(i)
+        }
+      }
+    }
+
+    return none
+  }
 
   var span = Span { enter: :start, leave: :end }
   for i in 0..n {
-    if bounds.edge_beyond(from, i) is some(edge) {
-      place = crossing(from.axes[i], to.axes[i], edge)
-      if span.enter.is_at_most(place) { span.enter = place }
+    invariant not bounds.is_ordered() or span.is_valid()
+    invariant every place: Ratio {
+      if bounds.is_ordered() and place.is_valid() {
+        span.has(place) == every done in 0..i { bounds.spans(from, to, place, done) }
+      }
     }
 
-    if bounds.edge_beyond(to, i) is some(edge) {
-      place = crossing(from.axes[i], to.axes[i], edge)
-      if place.is_at_most(span.leave) { span.leave = place }
+    span.narrow(bounds, from, to, i)
+  }
+
+  prove every place: Ratio {
+    if span.is_valid() and place.is_valid() and span.has(place) {
+      span.enter.ratio().is_at_most(span.leave.ratio())
+    }
+  } by {
+    if span.is_valid() and place.is_valid() {
+      meaning.places_are_ordered(span.enter.ratio(), place, span.leave.ratio())
     }
   }
 
   if span.enter.is_at_most(span.leave) { span } else { none }
+}
+
+// An end that's beyond an edge on this axis cuts off all that's on its side of the crossing.
+fn Span.narrow<n>(edit self, bounds: Bounds<n>, from: Position<n>, to: Position<n>, axis: Int) {
+  spec low = bounds.low.exact(axis)
+  spec high = bounds.high.exact(axis)
+  spec a = from.exact(axis)
+  spec b = to.exact(axis)
+  spec applies = (old self).is_valid() and low <= high and max(a, b) >= low and min(a, b) <= high
+
+  require 0 <= axis < n
+  claim if applies { @is_valid() }
+  claim every place: Ratio {
+    if applies and place.is_valid() {
+      @has(place) == ((old self).has(place) and bounds.spans(from, to, place, axis))
+    }
+  } by {
+    if applies and place.is_valid() {
+      (enter, leave) =
+        (crossing_ratio(a, b, max(low, min(a, high))), crossing_ratio(a, b, max(low, min(b, high))))
+      crossings_decide(a, b, low, high, place)
+      if not (low <= a <= high) {
+        meaning.places_are_ordered((old @enter).ratio(), enter, place)
+        meaning.places_are_ordered(enter, (old @enter).ratio(), place)
+      }
+
+      if not (low <= b <= high) {
+        meaning.places_are_ordered(place, (old @leave).ratio(), leave)
+        meaning.places_are_ordered(place, leave, (old @leave).ratio())
+      }
+    }
+  }
+
+  if bounds.edge_beyond(from, axis) is some(edge) {
+    enter = crossing(from.axes[axis], to.axes[axis], edge)
+    if @enter.is_at_most(enter) { @enter = enter }
+  }
+
+  if bounds.edge_beyond(to, axis) is some(edge) {
+    leave = crossing(from.axes[axis], to.axes[axis], edge)
+    if leave.is_at_most(@leave) { @leave = leave }
+  }
+}
+
+proof fn crossings_decide(a: Int, b: Int, low: Int, high: Int, place: Ratio) {
+  require low <= high, max(a, b) >= low, min(a, b) <= high, place.is_valid()
+  claim (low * place.weight() <= place.mix(a, b) <= high * place.weight())
+    == ((low <= a <= high or crossing_ratio(a, b, max(low, min(a, high))).is_at_most(place))
+      and (low <= b <= high or place.is_at_most(crossing_ratio(a, b, max(low, min(b, high))))))
 }
