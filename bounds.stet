@@ -85,6 +85,14 @@ internal fn Bounds.hides_both<n>(self, a: Position<n>, b: Position<n>) -> Bool {
 
 // Returns the lowest and highest corners of the part of a box that's in bounds, if any is.
 internal fn Bounds.overlap<n>(self, a: Position<n>, b: Position<n>) -> Bounds<n>? {
+  claim (result is none) == @hides_both(a, b)
+  claim if result is some(shown) {
+    every i in 0..n {
+      shown.low.exact(i) == max(@low.exact(i), min(a.exact(i), b.exact(i)))
+        and shown.high.exact(i) == min(@high.exact(i), max(a.exact(i), b.exact(i)))
+    }
+  }
+
   if @hides_both(a, b) { return none }
   Bounds {
     low: Position.by_axis(i => higher(@low.axes[i], lower(a.axes[i], b.axes[i]))),

@@ -12,14 +12,36 @@ internal type Vertex =
   | on_edge(from: read Position<2>, to: read Position<2>, place: Place)
   | on_border(Position<2>)
 
-// Returns no vertices if the outline has no inside, or neither meets the bounds nor winds round
-// them.
+internal spec fn Vertex.is_in(self, bounds: Bounds<2>) -> Bool {
+  match self {
+    :on_edge(from, to, place) => {
+      place.ratio().is_valid() and every i in 0..2 { bounds.spans(from, to, place.ratio(), i) }
+    }
+
+    :on_border(corner) => {
+      every i in 0..2 {
+        bounds.low.exact(i) <= corner.exact(i) <= bounds.high.exact(i)
+      }
+    }
+  }
+}
+
+// Returns no vertices if the outline has fewer than three corners, or neither meets the bounds nor
+// winds round them.
 internal fn cut(bounds: Bounds<2>, corners: [Position<2>]) -> List<Vertex> {
+  claim if bounds.is_ordered() {
+    every vertex in result { vertex.is_in(bounds) }
+  }
+
   var vertices = List<Vertex>(), detour = Detour {}
   if corners.size < 3 { return vertices }
 
   // Each edge adds its end, and the closing edge goes first, so the corners keep their order.
   for i, to in corners {
+    invariant if bounds.is_ordered() {
+      every vertex in vertices { vertex.is_in(bounds) }
+    }
+
     from = corners[if i == 0 { corners.size - 1 } else { i - 1 }]
     if span_in(bounds, from, to) is some(span) {
       detour.finish(bounds, edit vertices)
@@ -82,6 +104,10 @@ fn Detour.close(edit self) {
 }
 
 fn Detour.finish(edit self, bounds: Bounds<2>, edit vertices: List<Vertex>) {
+  claim if bounds.is_ordered() and every vertex in old vertices { vertex.is_in(bounds) } {
+    every vertex in vertices { vertex.is_in(bounds) }
+  }
+
   for turn in @turns {
     x = if turn.is_right { bounds.high.axes[0] } else { bounds.low.axes[0] }
     y = if turn.is_top { bounds.high.axes[1] } else { bounds.low.axes[1] }

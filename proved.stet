@@ -1,6 +1,6 @@
 // The rules that span several calls. This file is only here for its proofs, and users can't import
 // it.
-import ./frame { Frame, Local, Placement, View, cut_outline }
+import ./frame { Cutter, Frame, Local, Placement, View, cut_outline }
 import ./meaning { decoded_f64, distance, two_to }
 import ./position { Position }
 import ./rounding { Precision, is_within, nearest_float }
@@ -195,6 +195,72 @@ pub fn draw<n, F: Precision>(
   (local, placement)
 }
 
+pub spec data Fraction { over: Int, under: Int }
+
+// On one axis, in exact arithmetic, `(at - center) * scale` is within half the tolerance of the
+// truth.
+pub spec fn is_drawn_at<n, F: Precision>(
+  cutter: Cutter<n, F>,
+  at: F,
+  center: F,
+  truth: Fraction,
+) -> Bool {
+  zoomed_by = cutter.view.camera.zoom - cutter.frame.camera.zoom
+  pixel = F.decoded(at).exact_scaled(zoomed_by) - F.decoded(center).exact_scaled(zoomed_by)
+  F.decoded(center).is_finite
+    and 2 * distance(pixel * truth.under, truth.over)
+      <= decoded_f64(cutter.frame.tolerance).exact() * truth.under
+}
+
+// The same goes for each end or corner of a cut shape. The cuts claim what their floats stand for.
+pub fn draw_a_cut<n, F: Precision>(cutter: Cutter<n, F>, local: Local<n, F>) -> Placement<n, F>? {
+  claim result is some(placement) and every truth: Fraction {
+    every i in 0..n {
+      if truth.under > 0 and cutter.stands_for(local, i, truth.over, truth.under) {
+        is_drawn_at(cutter, local.at[i], placement.center[i], truth)
+      }
+    }
+  }
+
+  (frame, view) = (cutter.frame, cutter.view)
+  if frame.needs_recentering(view) { return none }
+  placement = try frame.placement(view)
+  center = try floats_in_view(frame, view, view.camera.center)
+  proof error_holds_on_screen(
+    frame,
+    view.camera.center,
+    center,
+    view.camera.zoom - frame.camera.zoom,
+  )
+  prove every i in 0..n { cutter.stands_for(center, i, 0, 1) }
+  prove every truth: Fraction {
+    every i in 0..n {
+      if truth.under > 0 and cutter.stands_for(local, i, truth.over, truth.under) {
+        is_drawn_at(cutter, local.at[i], center.at[i], truth)
+      }
+    }
+  } by {
+    quarters_add(cutter, local, center, truth)
+  }
+
+  placement
+}
+
+// A point's error and the center's are each at most a quarter of the tolerance.
+proof fn quarters_add<n, F: Precision>(
+  cutter: Cutter<n, F>,
+  local: Local<n, F>,
+  center: Local<n, F>,
+  truth: Fraction,
+) {
+  require every i in 0..n { cutter.stands_for(center, i, 0, 1) }
+  claim every i in 0..n {
+    if truth.under > 0 and cutter.stands_for(local, i, truth.over, truth.under) {
+      is_drawn_at(cutter, local.at[i], center.at[i], truth)
+    }
+  }
+}
+
 proof fn error_holds_on_screen<n, F: Precision>(
   frame: Frame<n, F>,
   point: Position<n>,
@@ -245,6 +311,7 @@ fn use_frame_rules<n, F: Precision + Float>(view: View<n>, point: Position<n>) {
   frame.recenter(view)
   if draw(frame, view, point) is some((local, placement)) { _ = placement.on_screen(local.at) }
   _ = spacing_in_view(frame, view, point, 0)
-  _ = frame.cutter(view).cut_segment(point, point)
-  _ = frame.cutter(view).cut_box(point, point)
+  cutter = frame.cutter(view)
+  _ = cutter.cut_box(point, point)
+  if cutter.cut_segment(point, point) is some((first, _)) { _ = draw_a_cut(cutter, first) }
 }
