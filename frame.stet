@@ -1,5 +1,5 @@
 // Turns the positions near a camera into ordinary floats.
-part shapes
+part cutter, shapes
 
 import ./coordinate { Coordinate, NotFinite, OutOfRange }
 import ./meaning { decoded_f64, distance, two_to }

@@ -1,0 +1,449 @@
+// Cuts a shape down to the part that a view shows. The cut is exact, and only its result is
+// rounded.
+part of frame
+
+import ./outline
+import ./rounding { is_within_quotient, rounded_quotient }
+
+// The frame has to be recentered before it can cut shapes to this view.
+pub data NeedsRecentering {}
+
+NeedsRecentering is Shown {
+  fn text(self) -> Text {
+    "the frame has to be recentered before it can cut shapes to this view"
+  }
+}
+
+// Cuts shapes to one view, in a frame's floats. What it gives is only good for that view.
+pub type Cutter<n, F: Precision> {
+  pub readonly frame: read Frame<n, F>,
+  pub readonly view: read View<n>,
+  bounds: Bounds<n>,
+}
+  claim @view.has_bounds(@bounds)
+  claim @frame.reach(@view.camera.zoom) is some(reach)
+    and @view.is_around(@frame.camera.center, two_to(reach))
+
+// For claims: on one axis, some floats stand for the screen coordinate over / under. Their error
+// bound is true, and on the screen it's at most a quarter of the tolerance.
+pub spec fn Cutter.stands_for<n, F: Precision>(
+  self,
+  local: Local<n, F>,
+  axis: Int,
+  over: Int,
+  under: Int,
+) -> Bool {
+  require 0 <= axis < n
+
+  zoomed_by = @view.camera.zoom - @frame.camera.zoom
+  (at, error) = (F.decoded(local.at[axis]), decoded_f64(local.error).exact_scaled(zoomed_by))
+  pixel = at.exact_scaled(zoomed_by) + @view.camera.image(@frame.camera.center, axis)
+  at.is_finite
+    and decoded_f64(local.error).is_finite
+    and distance(pixel * under, over) <= error * under
+    and 4 * error <= decoded_f64(@frame.tolerance).exact()
+}
+
+// For claims: a place along a segment is in view, and some floats stand for it.
+pub spec fn Cutter.stands_at<n, F: Precision>(
+  self,
+  local: Local<n, F>,
+  from: Position<n>,
+  to: Position<n>,
+  place: Ratio,
+) -> Bool {
+  @view.shows_along(from, to, place) and every i in 0..n {
+    mixed = place.mix(@view.camera.image(from, i), @view.camera.image(to, i))
+    @stands_for(local, i, mixed, place.weight())
+  }
+}
+
+// Does the work that every cut to this view shares, which reads each of the cameras' pieces.
+pub fn Frame.cutter<n, F: Precision>(self, view: View<n>) -> Cutter<n, F> fails NeedsRecentering {
+  claim fails == @needs_recentering(view)
+  claim if succeeds {
+    identical(result.frame, self) and identical(result.view, view)
+  }
+
+  if @needs_recentering(view) { fail NeedsRecentering {} }
+  Cutter { frame: self, view, bounds: view.bounds() }
+}
+
+// Returns the ends of the part of a segment that's in view, in the order that they were given, or
+// none if no part is.
+pub fn Cutter.cut_segment<n, F: Precision>(
+  self,
+  from: Position<n>,
+  to: Position<n>,
+) -> (Local<n, F>, Local<n, F>)? {
+  claim (result is not none) == any place: Ratio { @view.shows_along(from, to, place) }
+  claim if result is some((first, last)) {
+    any enter: Ratio {
+      any leave: Ratio {
+        @stands_at(first, from, to, enter)
+          and @stands_at(last, from, to, leave)
+          and every place: Ratio {
+            @view.shows_along(from, to, place)
+              == (place.is_valid() and enter.is_at_most(place) and place.is_at_most(leave))
+          }
+      }
+    }
+  }
+
+  proof segment_zooms(@view, @bounds, from, to)
+  span = try span_in(@bounds, from, to)
+  prove @view.shows_along(from, to, span.enter.ratio())
+    and @view.shows_along(from, to, span.leave.ratio())
+  (in_view(@local_along(from, to, span.enter)), in_view(@local_along(from, to, span.leave)))
+}
+
+// Returns the lowest and highest corners of the part of a box that's in view, or none if no part
+// is.
+pub fn Cutter.cut_box<n, F: Precision>(
+  self,
+  a: Position<n>,
+  b: Position<n>,
+) -> (Local<n, F>, Local<n, F>)? {
+  spec radius = decoded_f64(@view.radius).exact()
+
+  claim (result is not none) == @view.overlaps(a, b)
+  claim if result is some((low, high)) {
+    every i in 0..n {
+      (image_a, image_b) = (@view.camera.image(a, i), @view.camera.image(b, i))
+      @stands_for(low, i, max(-radius, min(image_a, image_b)), 1)
+        and @stands_for(high, i, min(radius, max(image_a, image_b)), 1)
+    }
+  }
+
+  proof point_zooms(@view, @bounds, a)
+  proof point_zooms(@view, @bounds, b)
+  shown = try @bounds.overlap(a, b)
+  proof corner_zooms(@view, @bounds, shown.low, a, b)
+  proof corner_zooms(@view, @bounds, shown.high, a, b)
+  (in_view(@local(shown.low)), in_view(@local(shown.high)))
+}
+
+// everyscale.stet exports this. It isn't a method, since one can't be limited to two dimensions.
+internal fn cut_outline<F: Precision>(
+  cutter: Cutter<2, F>,
+  corners: [Position<2>],
+) -> List<Local<2, F>>? {
+  claim if result is some(locals) {
+    vertices = outline.cut(cutter.bounds, corners)
+    locals.size == vertices.size
+      and every i in 0..locals.size { stands_at_vertex(cutter, locals[i], vertices[i]) }
+  }
+
+  vertices = outline.cut(cutter.bounds, corners)
+  if vertices.is_empty() { return none }
+  vertices.map(vertex => in_view(local_vertex(cutter, vertex)))
+}
+
+spec fn stands_at_vertex<F: Precision>(
+  cutter: Cutter<2, F>,
+  local: Local<2, F>,
+  vertex: outline.Vertex,
+) -> Bool {
+  match vertex {
+    :on_edge(from, to, place) => cutter.stands_at(local, from, to, place.ratio())
+    :on_border(corner) => cutter.stands_at(local, corner, corner, segment.Place.start.ratio())
+  }
+}
+
+fn local_vertex<F: Precision>(cutter: Cutter<2, F>, vertex: outline.Vertex) -> Local<2, F>? {
+  claim if vertex.is_in(cutter.bounds) {
+    result is some(local) and stands_at_vertex(cutter, local, vertex)
+  }
+
+  match vertex {
+    :on_edge(from, to, place) => {
+      proof segment_zooms(cutter.view, cutter.bounds, from, to)
+      cutter.local_along(from, to, place)
+    }
+
+    :on_border(corner) => {
+      proof point_zooms(cutter.view, cutter.bounds, corner)
+      cutter.local(corner)
+    }
+  }
+}
+
+fn in_view<n, F: Precision>(local: Local<n, F>?) -> Local<n, F> {
+  local else panic("a frame that isn't asking has floats for all of the view")
+}
+
+fn Cutter.local<n, F: Precision>(self, point: Position<n>) -> Local<n, F>? {
+  claim if @view.shows(point) {
+    result is some(local)
+      and every i in 0..n { @stands_for(local, i, @view.camera.image(point, i), 1) }
+  }
+
+  @local_along(point, point, :start)
+}
+
+// Like `Frame.local`, for a place along a segment.
+fn Cutter.local_along<n, F: Precision>(
+  self,
+  from: Position<n>,
+  to: Position<n>,
+  place: segment.Place,
+) -> Local<n, F>? {
+  claim if @view.shows_along(from, to, place.ratio()) {
+    result is some(local) and @stands_at(local, from, to, place.ratio())
+  }
+
+  found = match place {
+    :start => @frame.local(from)
+    :split(before, after) => @frame.local_between(from, to, before, after)
+    :end => @frame.local(to)
+  }
+
+  proof if @frame.reach(@view.camera.zoom) is some(reach)
+      and @view.shows_along(from, to, place.ratio()) {
+    frame_reach = reach - (@view.camera.zoom - @frame.camera.zoom)
+    place_is_near(@frame, @view, from, to, place.ratio(), reach)
+    prove place is not :start or @frame.is_near(from, frame_reach)
+    prove place is not :end or @frame.is_near(to, frame_reach)
+    prove found is some(local)
+      and every i in 0..n { is_fine_for(frame_reach, local.at[i], local.error) }
+    if found is some(local) {
+      prove every i in 0..n { @frame.is_close(local, from, to, place.ratio(), i) }
+      floats_stand_at(self, local, from, to, place.ratio(), reach)
+    }
+  }
+
+  found
+}
+
+// For claims: these are like `is_near` and `is_within`, for a place along a segment.
+spec fn Frame.is_near_along<n, F: Precision>(
+  self,
+  from: Position<n>,
+  to: Position<n>,
+  place: Ratio,
+  reach: Int,
+) -> Bool {
+  is_in_range<F>(reach) and every i in 0..n {
+    distance(place.mix(@camera.image(from, i), @camera.image(to, i)), 0)
+      < two_to(reach) * place.weight()
+  }
+}
+
+spec fn Frame.is_close<n, F: Precision>(
+  self,
+  local: Local<n, F>,
+  from: Position<n>,
+  to: Position<n>,
+  place: Ratio,
+  axis: Int,
+) -> Bool {
+  require 0 <= axis < n
+
+  mixed = place.mix(@camera.image(from, axis), @camera.image(to, axis))
+  is_within_quotient(local.at[axis], mixed, place.weight(), local.error)
+}
+
+// The point that splits a segment is a weighted mean of its ends. Only the last division rounds, so
+// the floats depend on where the point is, and not on which segment led to it.
+fn Frame.local_between<n, F: Precision>(
+  self,
+  from: Position<n>,
+  to: Position<n>,
+  before: Coordinate,
+  after: Coordinate,
+) -> Local<n, F>? {
+  spec place = Ratio { before: before.exact(), after: after.exact() }
+
+  claim if result is some(local) {
+    every i in 0..n { @is_close(local, from, to, place, i) }
+  }
+
+  claim every reach: Int {
+    if @is_near_along(from, to, place, reach) {
+      result is some(local) and every i in 0..n { is_fine_for(reach, local.at[i], local.error) }
+    }
+  }
+
+  weight = before.plus(after)
+  var local = Local<n, F> { at: [F.from_low_bits(0); n], error: 0.0 }
+  for i in 0..n {
+    // These are as in `local`.
+    invariant every done in 0..i { @is_close(local, from, to, place, done) }
+    invariant decoded_f64(local.error).is_finite and decoded_f64(local.error).count >= 0
+    invariant every reach: Int {
+      if @is_near_along(from, to, place, reach) {
+        every axis in 0..n { is_fine_for(reach, local.at[axis], local.error) }
+      }
+    }
+
+    mixed = @offset_of(from, i).times(after).plus(@offset_of(to, i).times(before))
+    prove mixed.exact() * two_to(0) == place.mix(@camera.image(from, i), @camera.image(to, i))
+    rounded = try rounded_quotient<F>(mixed, weight)
+    proof meaning.floats_are_ordered(local.error, rounded.error)
+    proof meaning.floats_are_ordered(rounded.error, local.error)
+    local.at[i] = rounded.value
+    local.error = max(local.error, rounded.error)
+  }
+
+  local
+}
+
+// Returns exactly where a position is on one of the frame's axes, however far away that is.
+fn Frame.offset_of<n, F: Precision>(self, position: Position<n>, axis: Int) -> Coordinate {
+  require 0 <= axis < n
+  claim result.exact() == @camera.image(position, axis)
+
+  (point, center) = (position.axes[axis], @camera.center.axes[axis])
+  offset = point.minus(center)
+  proof meaning.sum_scales(point.pieces, center.pieces, offset.pieces, 0, @camera.zoom)
+  offset.shifted(@camera.zoom)
+}
+
+// A box's cut corner compares with its true ones on the screen as it does in the world.
+proof fn corner_zooms<n>(
+  view: View<n>,
+  bounds: Bounds<n>,
+  corner: Position<n>,
+  a: Position<n>,
+  b: Position<n>,
+) {
+  spec radius = decoded_f64(view.radius).exact()
+
+  require view.has_bounds(bounds)
+
+  claim every i in 0..n {
+    image = view.camera.image(corner, i)
+    sign(image + radius) == sign(corner.exact(i) - bounds.low.exact(i))
+      and sign(image - radius) == sign(corner.exact(i) - bounds.high.exact(i))
+      and sign(image - view.camera.image(a, i)) == sign(corner.exact(i) - a.exact(i))
+      and sign(image - view.camera.image(b, i)) == sign(corner.exact(i) - b.exact(i))
+  } by {
+    image = view.camera.image(corner, i)
+    point_zooms(view, bounds, corner)
+    meaning.gap_is_scaled(corner.axes[i].pieces, a.axes[i].pieces, 0, view.camera.zoom)
+    meaning.gap_is_scaled(corner.axes[i].pieces, b.axes[i].pieces, 0, view.camera.zoom)
+    meaning.sign_is_kept(
+      image - view.camera.image(a, i),
+      corner.exact(i) - a.exact(i),
+      view.camera.zoom,
+    )
+    meaning.sign_is_kept(
+      image - view.camera.image(b, i),
+      corner.exact(i) - b.exact(i),
+      view.camera.zoom,
+    )
+  }
+}
+
+// In the frame, a place along a segment compares with a number as it does on the view's screen.
+proof fn axis_zooms<n, F: Precision>(
+  frame: Frame<n, F>,
+  view: View<n>,
+  from: Position<n>,
+  to: Position<n>,
+  place: Ratio,
+  axis: Int,
+  number: Int,
+  zoomed: Int,
+) {
+  spec zoomed_by = view.camera.zoom - frame.camera.zoom
+  spec center = view.camera.image(frame.camera.center, axis)
+  spec in_frame = (frame.camera.image(from, axis), frame.camera.image(to, axis))
+  spec on_screen = (view.camera.image(from, axis), view.camera.image(to, axis))
+
+  require 0 <= axis < n, is_scaled(zoomed, number, zoomed_by)
+
+  claim sign(place.mix(in_frame.0, in_frame.1) - number * place.weight())
+    == sign(place.mix(on_screen.0, on_screen.1) - (zoomed + center) * place.weight())
+
+  origin = frame.camera.center.axes[axis].pieces
+  meaning.gap_is_scaled(from.axes[axis].pieces, origin, frame.camera.zoom, zoomed_by)
+  meaning.gap_is_scaled(to.axes[axis].pieces, origin, frame.camera.zoom, zoomed_by)
+  meaning.mix_scales(
+    place,
+    (in_frame.0, in_frame.1, number),
+    (on_screen.0 - center, on_screen.1 - center, zoomed),
+    zoomed_by,
+  )
+}
+
+// A place that's in view is within the frame's reach.
+proof fn place_is_near<n, F: Precision>(
+  frame: Frame<n, F>,
+  view: View<n>,
+  from: Position<n>,
+  to: Position<n>,
+  place: Ratio,
+  reach: Int,
+) {
+  spec zoomed_by = view.camera.zoom - frame.camera.zoom
+
+  require is_in_range<F>(reach - zoomed_by), view.is_around(frame.camera.center, two_to(reach))
+  require view.shows_along(from, to, place)
+
+  claim frame.is_near_along(from, to, place, reach - zoomed_by)
+
+  meaning.two_to_is_scaled(reach - zoomed_by, zoomed_by)
+  prove every i in 0..n {
+    distance(place.mix(frame.camera.image(from, i), frame.camera.image(to, i)), 0)
+      < two_to(reach - zoomed_by) * place.weight()
+  } by {
+    axis_zooms(frame, view, from, to, place, i, two_to(reach - zoomed_by), two_to(reach))
+    axis_zooms(frame, view, from, to, place, i, -two_to(reach - zoomed_by), -two_to(reach))
+  }
+}
+
+// Floats that are close and fine in the frame are close and fine on the screen.
+proof fn floats_stand_at<n, F: Precision>(
+  cutter: Cutter<n, F>,
+  local: Local<n, F>,
+  from: Position<n>,
+  to: Position<n>,
+  place: Ratio,
+  reach: Int,
+) {
+  spec zoomed_by = cutter.view.camera.zoom - cutter.frame.camera.zoom
+  spec error = decoded_f64(local.error)
+  spec spacing = reach - F.significand_bits
+
+  require is_in_range<F>(reach - zoomed_by), cutter.view.shows_along(from, to, place)
+  require two_to(spacing + 1) <= decoded_f64(cutter.frame.tolerance).exact()
+  require every i in 0..n {
+    cutter.frame.is_close(local, from, to, place, i)
+      and is_fine_for(reach - zoomed_by, local.at[i], local.error)
+  }
+
+  claim cutter.stands_at(local, from, to, place)
+
+  prove every i in 0..n {
+    mixed = place.mix(cutter.view.camera.image(from, i), cutter.view.camera.image(to, i))
+    cutter.stands_for(local, i, mixed, place.weight())
+  } by {
+    at = F.decoded(local.at[i])
+    (pixel, slack) = (at.exact_scaled(zoomed_by), error.exact_scaled(zoomed_by))
+    meaning.bound_scales(error.count, error.spacing, spacing - zoomed_by - 1, zoomed_by)
+    meaning.exponents_add(spacing - 1, 2)
+    meaning.two_to_is_scaled(at.spacing, zoomed_by)
+    meaning.two_to_is_scaled(error.spacing, zoomed_by)
+    axis_zooms(
+      cutter.frame,
+      cutter.view,
+      from,
+      to,
+      place,
+      i,
+      at.exact() + error.exact(),
+      pixel + slack,
+    )
+    axis_zooms(
+      cutter.frame,
+      cutter.view,
+      from,
+      to,
+      place,
+      i,
+      at.exact() - error.exact(),
+      pixel - slack,
+    )
+  }
+}
