@@ -200,7 +200,7 @@ fn multiplied(a: [Piece], b: [Piece]) -> List<Piece> {
   if b is [piece] {
     shift = Shift.of(piece.level) else panic("no run is long enough to reach reach_limit")
     proof meaning.total_multiplies(a, 64 * shift)
-    prove total(b, 0) == piece.digit * two_to(64 * shift) by { unfold total(b, 0) 2 }
+    prove total(b, 0) == piece.digit * two_to(64 * shift)
     return combined([], a, piece.digit, shift)
   }
 

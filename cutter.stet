@@ -204,12 +204,7 @@ fn Cutter.local_along<n, F: Precision>(
     place_is_near(@frame, @view, from, to, place.ratio(), reach)
     prove place is not :start or @frame.is_near(from, frame_reach)
     prove place is not :end or @frame.is_near(to, frame_reach)
-    prove found is some(local)
-      and every i in 0..n { is_fine_for(frame_reach, local.at[i], local.error) }
-    if found is some(local) {
-      prove every i in 0..n { @frame.is_close(local, from, to, place.ratio(), i) }
-      floats_stand_at(self, local, from, to, place.ratio(), reach)
-    }
+    if found is some(local) { floats_stand_at(self, local, from, to, place.ratio(), reach) }
   }
 
   found

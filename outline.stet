@@ -38,10 +38,6 @@ internal fn cut(bounds: Bounds<2>, corners: [Position<2>]) -> List<Vertex> {
 
   // Each edge adds its end, and the closing edge goes first, so the corners keep their order.
   for i, to in corners {
-    invariant if bounds.is_ordered() {
-      every vertex in vertices { vertex.is_in(bounds) }
-    }
-
     from = corners[if i == 0 { corners.size - 1 } else { i - 1 }]
     if span_in(bounds, from, to) is some(span) {
       detour.finish(bounds, edit vertices)

@@ -37,7 +37,6 @@ internal fn rounded_quotient<F: Precision>(a: Coordinate, b: Coordinate) -> Roun
     if reach <= top { meaning.multiples_grow(b.exact(), reach, top) }
   }
 
-  proof pow2_is_shift(F.significand_bits)
   rounded_from<F>(try found, 0)
 }
 
@@ -86,7 +85,6 @@ fn nearest_quotient(a: Coordinate, b: Coordinate, bits: Bits, finest: Finest) ->
   proof {
     meaning.total_multiplies(b.pieces, unit + 1)
     meaning.exponents_add(unit, 1)
-    prove divisor.exact() * two_to(0) == 2 * half
     meaning.multiples_grow(b.exact(), exponent + 1, unit + 56)
     meaning.exponents_add(unit, 56)
     prove scaled_size < (1 << 56) * half
@@ -110,16 +108,12 @@ fn nearest_quotient(a: Coordinate, b: Coordinate, bits: Bits, finest: Finest) ->
       if width <= bits + 1 { pow2_grows(width, bits + 1) }
     }
 
-    prove spacing - unit >= 2
     meaning.exponents_add(unit, spacing - unit)
-    prove two_to(spacing) * b.exact() == pow2(spacing - unit) * half
     steps_are_close(scaled_size, halves, half, pow2(spacing - unit), steps.count)
     if spacing > finest {
       meaning.exponents_add(unit, width - 1)
       bits_are_used(scaled_size, half, halves, steps.count, bits, spacing - unit)
     }
-
-    pow2_grows(bits, 53)
   }
 
   count = if compare_pieces(a.pieces, []) < 0 { -steps.count } else { steps.count }
@@ -150,8 +144,6 @@ fn first_62_bits(magnitude: Magnitude) -> Int {
   claim 1 << 61 <= result < 1 << 62
 
   width = bit_width(magnitude)
-  proof pow2_is_shift(width - 1)
-  prove (i128(1) << (width - 1)) <= magnitude < (i128(1) << width)
   Int(if width > 62 { magnitude >> (width - 62) } else { magnitude << (62 - width) })
 }
 
@@ -200,8 +192,6 @@ proof fn halves_are_close(a: Int, b: Int, one: Int, half: Int, whole: Int, halve
   require halves == 2 * whole + (if a == whole * b { 0 } else { 1 })
   claim distance(a * one, halves * half) < half
   claim a * one == halves * half or halves % 2 == 1
-
-  prove 0 <= (a - whole * b) * one < b * one
 }
 
 // If the halves have `bits` bits above the step, so do the true size and the rounded count.
@@ -212,5 +202,4 @@ proof fn bits_are_used(size: Int, half: Int, halves: Int, count: Int, bits: Int,
   claim size >= pow2(shift + bits - 1) * half and 2 * count >= pow2(bits)
 
   pow2_of_sum(shift, bits - 1)
-  prove count >= pow2(bits - 1)
 }

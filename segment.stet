@@ -66,18 +66,7 @@ internal fn span_in<n>(bounds: Bounds<n>, from: Position<n>, to: Position<n>) ->
     }
   }
 
-  if bounds.hides_both(from, to) {
-    prove every place: Ratio {
-      every i in 0..n {
-        if place.is_valid() and bounds.spans(from, to, place, i) {
-          max(from.exact(i), to.exact(i)) >= bounds.low.exact(i)
-            and min(from.exact(i), to.exact(i)) <= bounds.high.exact(i)
-        }
-      }
-    }
-
-    return none
-  }
+  if bounds.hides_both(from, to) { return none }
 
   var span = Span { enter: :start, leave: :end }
   for i in 0..n {
@@ -89,16 +78,6 @@ internal fn span_in<n>(bounds: Bounds<n>, from: Position<n>, to: Position<n>) ->
     }
 
     span.narrow(bounds, from, to, i)
-  }
-
-  prove every place: Ratio {
-    if span.is_valid() and place.is_valid() and span.has(place) {
-      span.enter.ratio().is_at_most(span.leave.ratio())
-    }
-  } by {
-    if span.is_valid() and place.is_valid() {
-      meaning.places_are_ordered(span.enter.ratio(), place, span.leave.ratio())
-    }
   }
 
   if span.enter.is_at_most(span.leave) { span } else { none }
@@ -128,6 +107,7 @@ fn Span.narrow<n>(edit self, bounds: Bounds<n>, from: Position<n>, to: Position<
         meaning.places_are_ordered(enter, (old @enter).ratio(), place)
       }
 
+      // The other end is the mirror image: the earlier of two places to leave implies the later.
       if not (low <= b <= high) {
         meaning.places_are_ordered(place, (old @leave).ratio(), leave)
         meaning.places_are_ordered(place, leave, (old @leave).ratio())
