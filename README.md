@@ -1,7 +1,7 @@
 # everyscale
 Coordinates and zoom transforms that grow extra digits only as needed, so nearby points stay distinct however far out or deep in they lie. It's for endless canvases and space simulations, in any number of dimensions.
 
-A coordinate is a sparse list of 64-bit whole numbers at different powers of two, so `2^1000000 - 2^-1000000` takes two pieces. Arithmetic is exact. To draw, a frame turns nearby positions into F32s or F64s, and says when to recenter it.
+A coordinate is a sparse list of 64-bit whole numbers at different powers of two, so `2^1000000 - 2^-1000000` takes two pieces. Arithmetic is exact. To draw, a frame turns nearby positions into F32s or F64s, and says when to recenter it. Lines and shapes that reach outside the view are cut to it exactly, before anything is rounded.
 
 Add it to a Stet project with `stet add PATH_TO_THIS_FOLDER me/everyscale`, and then:
 
@@ -24,13 +24,22 @@ fn main() {
   view.camera = view.camera.then(Transform.zooming(3, about: Position.from_ints([0, 5])))
 
   if frame.needs_recentering(view) { frame.recenter(view) }
-  if frame.placement(view) is some(placement) and frame.local(ship) is some(local) {
+  placement = frame.placement(view) else panic("the frame was just checked")
+  if frame.local(ship) is some(local) {
     Console.print("{placement.on_screen(local.at)}")  // [112, -35]
+  }
+
+  // The ship's course has ends that are too far away for floats, so it's cut to the view.
+  ahead = Position.from_ints([2, 1]).scaled(300)
+  cutter = frame.cutter(view)
+  if cutter.cut_segment(ship.minus(ahead), ship.plus(ahead)) is some((first, last)) {
+    Console.print("{placement.on_screen(first.at)}")  // [-1000, -591]
+    Console.print("{placement.on_screen(last.at)}")  // [1000, 409]
   }
 }
 ```
 
-demo/main.stet keeps a vertex buffer through a long dive, and bench/main.stet times the calls. Run the demo with `stet run demo/main.stet`.
+demo/main.stet keeps a vertex buffer through a long dive and then dives on a stroke, and bench/main.stet times the calls. Run the demo with `stet run demo/main.stet`.
 
 ## The calls
 | Type | Make one with | Then |
@@ -38,16 +47,30 @@ demo/main.stet keeps a vertex buffer through a long dive, and bench/main.stet ti
 | `Coordinate`, a number on one axis | `zero`, `from_int`, `from_float`, `parse` | `plus`, `minus`, `negated`, `midpoint`, `scaled`, `abs`, `compare`, `is_zero`, `to_float`, `pieces` |
 | `Position<n>`, a point or an offset | `origin`, `from_ints`, `from_floats`, `Position { axes }` | `plus`, `minus`, `negated`, `midpoint`, `scaled` |
 | `Transform<n>`, which takes p to (p - center) * 2^zoom | `identity`, `panning`, `zooming`, `Transform { center, zoom }` | `then`, `inverse`, `apply`, `unapply` |
-| `Frame<n, F>`, where F is F32 or F64 | `new(view, tolerance)` | `needs_recentering`, `recenter`, `local`, `placement`, `position` |
+| `View<n>` | `View { camera, radius }` | `shows_point`, `shows_segment`, `shows_box` |
+| `Frame<n, F>`, where F is F32 or F64 | `new(view, tolerance)` | `needs_recentering`, `recenter`, `local`, `placement`, `position`, `cutter` |
+| `Cutter<n, F>` | `frame.cutter(view)` | `cut_segment`, `cut_box`, and in two dimensions the function `cut_outline(cutter, corners)` |
 
 The first three have `==`, can be a Map's keys, and can be saved as JSON or bytes. If you take them from strangers, refuse a position for which `scaled(0)` fails. It's beyond any zoom's reach, and a sum with it might not be read back.
 
 A **view** is a camera and a radius: the square or cube that reaches that far from the middle of the screen. The radius and the tolerance are in the screen's units. `local` gives a position's nearest floats and an `error` bound, both in the screen units of the camera that the frame was last centered on. Those floats can be kept until the next `recenter`. `placement` gives the `center` and `scale` that draw them in the current view, as `(at - center) * scale`, or none if the frame needs recentering.
 
-A call fails with `NotFinite` for an infinity or a NaN, `OutOfRange` for a scale whose exponent doesn't fit in an Int, or `TooCoarse` if even a centered frame can't meet the tolerance. Adding, subtracting and taking a midpoint have no failure. A radius below 0, a tolerance that isn't above 0, or either that isn't finite is the caller's bug, and panics.
+A call fails with `NotFinite` for an infinity or a NaN, `OutOfRange` for a scale whose exponent doesn't fit in an Int, `TooCoarse` if even a centered frame can't meet the tolerance, or `NeedsRecentering` if a frame that's asking is used for a cutter. Adding, subtracting and taking a midpoint have no failure. A radius below 0, a tolerance that isn't above 0, or either that isn't finite is the caller's bug, and panics.
+
+## Lines and shapes
+`shows_point`, `shows_segment` and `shows_box` say exactly whether any of a shape is in a view, whose edge counts as inside. They need no frame. Use them to skip hidden things, or with a small view to find the stroke under the pointer. A box is solid, and is given by two opposite corners in any order.
+
+Make one cutter for each view that you draw, and use it for all of that view's shapes. It gives the part of a shape that's in view, or none if no part is. Each end or corner is a `Local`, with the frame's floats nearest to its true place, to be drawn with that view's placement. So shapes that share a corner or an edge meet without a crack.
+- `cut_segment` gives two ends, in the order that they were given. A segment that only touches the view gives that point twice.
+- `cut_box` gives the lowest and highest corners. The box may be flat.
+- `cut_outline` takes the corners of a filled outline, which may be concave or cross itself. It gives one outline that winds round each point inside the view as the true one does, so both fill rules work. That may have repeated corners and extra edges along the view's border, so to stroke an outline, cut its edges as segments. An outline that's wholly in view comes back corner for corner. One with fewer than three corners gives none, as does one that neither meets the view nor winds round it.
+
+**Keep a cut shape only until the view changes or the frame is recentered,** whichever comes first. That's shorter than for a point's floats. After a pan, a zoom out or a change of radius, the shape lacks the parts that have come into view. After a zoom in, its ends are outside the view, where the tolerance no longer covers them. The compiler refuses to use a cutter after either change, but can't stop you from drawing an old cut.
+
+A gap between scales costs nothing. Making a cutter, like each `shows_` call, reads all of the camera's pieces. After that, a segment that's wholly in view costs about twice what its ends' floats do, and one that's beyond an edge costs less than they do. Any other edge takes a few microseconds, and its time and memory can grow with the square of the number of pieces. With 1000 pieces on each axis that's half a second, so limit the size of coordinates that strangers send.
 
 ## What's proved
-These hold for every call that returns. The rules about positions, transforms and frames are proved in two and three dimensions.
+These hold for every call that returns. The rules about positions, transforms, frames and shapes are proved in two and three dimensions.
 - Sums, differences, midpoints and scalings are exact, and `compare` gives the true order.
 - Adding an offset and taking it away restores a position. A midpoint of two different points is neither of them.
 - Two positions are `==` exactly when their values are equal.
@@ -59,19 +82,24 @@ These hold for every call that returns. The rules about positions, transforms an
 - `placement` is none exactly when the frame asks. In exact arithmetic, `(at - center) * scale` puts every point in view within half the tolerance of its true place. `on_screen` uses that formula on every axis, but what its own rounding adds is only tested.
 - A frame doesn't ask, and `new` and `recenter` aren't refused, while the whole view is less than 2^22 tolerances from the frame's center (2^51 with F64s) and nothing is near the floats' overflow or underflow. NOTES.md gives those limits.
 - A frame that has just been made or recentered has the view's camera and the caller's tolerance, and a recentering that's refused changes nothing.
+- A view shows a point, a segment or a box exactly when some of it is in view, and a segment or a box is cut to none exactly when it isn't shown. `cutter` is refused exactly when the frame asks.
+- A cut segment's ends stand for the first and last of its points that are in view, and a cut box's corners for those of its overlap with the view. Each corner of a cut outline stands for an exact point in view, but that those are the right points is only tested.
+- The floats of each such end or corner are finite and within `error` of that point, and on the screen `error` is at most a quarter of the tolerance. In exact arithmetic, `(at - center) * scale` puts them within half the tolerance of it.
 
 The claims read a float's value from its bits, as IEEE 754 defines it. meaning.stet has that definition, and the tests compare the proved conversions with the processor's own.
 
 ## What's checked at run time
 - A frame that has just been made or recentered doesn't ask again for that view. `new` and `recenter` check this on every call, and fail with `TooCoarse` otherwise.
 - A radius and a tolerance are in range, wherever the caller's code doesn't prove it.
-- No piece goes past 2^(2^68) or its reciprocal. That would panic, but it takes more than 2^64 sums or midpoints in a row. Even so, code under `must not panic` can't add or scale coordinates.
+- No piece goes past about 2^(2^68) or its reciprocal, even in the products that cutting works with. That would panic, but it takes more than 2^64 sums or midpoints in a row. Even so, code under `must not panic` can't add or scale coordinates, or test or cut shapes.
 
 ## What's only tested
 Most of these are compared with big integers, on generated inputs and at the floats' limits.
 - With its rounding, `on_screen` draws a view's corners and points inside it within the tolerance, through pans and through zooms in and out.
-- Frames keep their rules in one and four dimensions too.
+- Frames, segments and boxes keep their rules in one and four dimensions too.
 - The floats from `local` and `to_float` are the nearest ones, with ties going to the even one, and there are none only if they would overflow. `position` turns a frame's floats back into their exact position.
+- A cut's ends and corners are the nearest floats too, with an error of 0 only if they're exact. They're the same as a point's, and the same whichever way an edge runs. `on_screen` draws them within the tolerance, and cutting doesn't panic.
+- A cut outline winds as the true one does, is none only in the cases above, and comes back corner for corner if it's in view. That's tested on generated outlines, and on every triangle of a grid around the view.
 - JSON, bytes and a coordinate's text read back what was written, for exponents up to 2^66 either way, or 2^67 in bytes. Equal values are one key in a Map.
 - Transforms and `position` are refused only in the cases above, and a scale that's out of range is refused.
 - A program that imports the package passes `stet release`, even under `must terminate`. test/importer.sh releases the example above, and a program that makes every call.

@@ -28,4 +28,10 @@ test "the README's example" {
   placement = frame.placement(view) else panic("the view has hardly moved")
   local = frame.local(ship) else panic("the ship is in view")
   expect placement.on_screen(local.at) == [F32(112), F32(-35)]
+
+  ahead = Position.from_ints([2, 1]).scaled(300)
+  cut = frame.cutter(view).cut_segment(ship.minus(ahead), ship.plus(ahead))
+  (first, last) = cut else panic("the course goes through the ship")
+  expect placement.on_screen(first.at) == [F32(-1000), F32(-591)]
+  expect placement.on_screen(last.at) == [F32(1000), F32(409)]
 }
