@@ -109,8 +109,7 @@ fn home_cutter() -> Cutter<2, F32> { home_frame.cutter(home) }
 
 fn whole(corners: [[Int; 2]]) -> List<Position<2>> { corners.map(xy => Position.from_ints(xy)) }
 
-// Each coordinate is beyond an edge, on one, or between them, and the uneven steps send edges past
-// either side of the view's corners, and through them.
+// Each coordinate is beyond an edge, on one, or between them.
 const grid = [-3000, -1000, 500, 1000, 2000]
 
 test "so is every triangle on a grid around the view" {
@@ -122,6 +121,17 @@ test "so is every triangle on a grid around the view" {
         check_outline(home_frame, home, [points[i], points[j], points[k]])
       }
     }
+  }
+}
+
+// The sides that such an edge's ends are on don't say which way round the view it goes.
+test "so is one whose edge runs between opposite corners, and only just misses or meets the view" {
+  (x, y, nudge) = (each(1, -1), each(1, -1), each(-1, 0, 1))
+  corners = whole([[-4000 * x, -2000 * y], [2000 * x, 4000 * y], [9000 * x, -9000 * y]])
+  for third in [corners[2], corners[2].negated()] {
+    triangle = [corners[0].plus(Position.from_ints([0, nudge]).scaled(-500)), corners[1], third]
+    check_outline(home_frame, home, triangle)
+    check_outline(home_frame, home, triangle.reversed())
   }
 }
 

@@ -184,6 +184,17 @@ test "the gap between a segment's scales costs nothing, and is never refused" {
   expect home_cutter().cut_segment(from, to) == (exactly(-1000, -995), exactly(995, 1000))
 }
 
+test "a segment is cut exactly when its ends have many pieces, with vast gaps between them" {
+  var far = Coordinate.zero()
+  for i in -50..50 {
+    far = far.plus(Coordinate.times_power(2 * i + 1, i * i * i * 1_000_000_007))
+  }
+
+  (middle, half) = (point(["0", "5"]), Position { axes: [far.plus(far), far] })
+  expect home_cutter().cut_segment(middle.minus(half), middle.plus(half))
+    == (exactly(-1000, -495), exactly(1000, 505))
+}
+
 test "a segment can be cut at the deepest and the widest zoom" {
   view = view_on(point(["0", "0"]), each(Int.max_value(), Int.min_value()))
   (far, tiny) = (Coordinate.times_power(1, 1 << 67), Coordinate.times_power(1, -(1 << 67)))
