@@ -67,7 +67,7 @@ Make one cutter for each view that you draw, and use it for all of that view's s
 
 **Keep a cut shape only until the view changes or the frame is recentered,** whichever comes first. That's shorter than for a point's floats. After a pan, a zoom out or a change of radius, the shape lacks the parts that have come into view. After a zoom in, its ends are outside the view, where the tolerance no longer covers them. The compiler refuses to use a cutter after either change, but can't stop you from drawing an old cut.
 
-A gap between scales costs nothing. Making a cutter, like each `shows_` call, reads all of the camera's pieces. After that, a segment that's wholly in view costs about twice what its ends' floats do, and one that's beyond an edge costs less than they do. Any other edge takes a few microseconds, and its time and memory can grow with the square of the number of pieces. With 1000 pieces on each axis that's half a second, so limit the size of coordinates that strangers send.
+A gap between scales costs nothing. Making a cutter, like each `shows_` call, reads all of the camera's pieces. After that, a segment that's wholly in view costs about twice what its ends' floats do, and one that's beyond an edge costs less than they do. Any other edge takes a few microseconds, and its time and memory can grow with the square of the number of pieces. With 1000 pieces on each axis that's up to a second and 70 MB, so limit the size of coordinates that strangers send.
 
 ## What's proved
 These hold for every call that returns. The rules about positions, transforms, frames and shapes are proved in two and three dimensions.
