@@ -7,12 +7,10 @@ must only panic explicitly
 
 import ./coordinate
 import ./frame
+import ./meaning
 import ./position
 import ./rounding
 import ./transform
-import ./meaning
-
-pub type Ratio = meaning.Ratio
 
 pub type Coordinate = coordinate.Coordinate
 pub type Piece = coordinate.Piece
@@ -30,6 +28,9 @@ pub type NotFinite = coordinate.NotFinite
 pub type OutOfRange = coordinate.OutOfRange
 pub type TooCoarse = frame.TooCoarse
 pub type NeedsRecentering = frame.NeedsRecentering
+
+// For claims: the shapes' calls use this to name a place along a segment.
+pub type Ratio = meaning.Ratio
 
 // Cuts a filled outline, whose last corner is joined to its first. The result winds round each
 // point inside the view as the given outline does, and may have extra edges along the view's
