@@ -1,7 +1,13 @@
 # Notes
 
 ## Open questions
-None.
+- What should a frame do when its grid is too coarse for its floats? The ticket asks for the nearest
+  grid point, and also that any view works with a grid, and rule 6 has to hold too. But with F32s, a
+  tolerance of 0.01 and g = 20, the floats reach 2^16, and a camera on (500000, 0) is much further
+  than that from any grid point. For now rules 6 and 11 win: just where a frame on the nearest grid
+  point would ask to be recentered at once, it's centered on the camera, as if it had no grid. It
+  draws correctly, but a cache will miss. Would you rather that it tried finer grids first, or
+  refused the view?
 
 ## Rules that must always hold
 1. Adding an offset and taking it away gives me back exactly the position that I had, at any
@@ -17,6 +23,8 @@ None.
    of its true place.
 8. Nothing that's in view is reported as hidden, and nothing hidden as in view.
 9. A program that imports the package, and uses any of its calls, can be released.
+10. Two frames of one kind of float, with the same center and zoom, give every point the same floats.
+11. Any view that I can make or recenter a frame for without a grid works with a grid too.
 
 ## Other rules
 - A power of two's exponent is an Int, so a zoom that goes past about 2^(2^63), in or out, is
@@ -32,7 +40,11 @@ None.
 - A frame also asks when its floats get near overflow or underflow. With F32s, that's when the view's
   edge is 2^126 from its center or half the tolerance is under 2^-126, in the frame's units or the
   screen's, and after any zoom of more than 2^126. With F64s, read 1022 for 126.
-- `recenter` moves a frame to the view's camera even if it wasn't asking.
+- `recenter` moves a frame even if it wasn't asking.
+- A frame with a grid of g, from 0 to 60, takes the view's zoom 2^z, and its center is the multiple
+  of 2^(g - z) nearest to the camera's on each axis. A tie goes to the higher one.
+- If that point is too far from the view on any axis, the frame takes the camera's center on every
+  axis. It keeps its grid, and tries it again at the next recentering.
 - A recentering that's refused leaves the frame as it was.
 - `local` answers for points outside the view too, with a larger error, until the floats overflow.
 - A tie rounds to the even float. The error is 0 only if the floats are exact.
