@@ -183,6 +183,20 @@ internal fn Coordinate.shifted(self, power: Power) -> Coordinate {
   Coordinate { pieces: combined([], @pieces, i128(1) << bits, levels) }
 }
 
+// Returns the nearest multiple of 2^power. A tie goes to the higher one.
+internal fn Coordinate.snapped(self, power: Power) -> Coordinate {
+  @shifted(-power).nearest_whole().shifted(power)
+}
+
+// Digits may be negative, so dropping those below level 0 all but rounds a number. They always come
+// to less than a half, but can come to a little less than minus a half.
+fn Coordinate.nearest_whole(self) -> Coordinate {
+  point = @pieces.partition_point(piece => piece.level < 0)
+  whole = Coordinate { pieces: copy @pieces[point..] }
+  if compare_pieces(@pieces[..point], Coordinate.times_power(-1, -1).pieces) >= 0 { return whole }
+  whole.minus(Coordinate.from_int(1))
+}
+
 // The product may have pieces for every pair of theirs. It's for results that aren't kept.
 internal fn Coordinate.times(self, other: Coordinate) -> Coordinate {
   claim result.exact() * two_to(0) == @exact() * other.exact()

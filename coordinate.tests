@@ -1,4 +1,6 @@
-import ./model { Digits, NearPower, built, exact, exact_float, times_power, value_of }
+import ./model {
+  Digits, NearLevel, NearPower, built, exact, exact_float, nearest_multiple, times_power, value_of,
+}
 
 fn of_pieces(pieces: [(Int, Int)]) -> Coordinate {
   require every i in 1..pieces.size { pieces[i - 1].0 < pieces[i].0 }
@@ -50,6 +52,25 @@ test "scaling agrees with big integers, and can be undone" (a: Digits, power: Ne
 test "a midpoint is half of the sum" (a: Digits, b: Digits) {
   (x, y) = (built(a), built(b))
   expect value_of(x.midpoint(y)) == times_power(value_of(x).add(value_of(y)), -1)
+}
+
+test "snapping agrees with big integers" (a: Digits, power: NearPower, level: NearLevel) {
+  x = built(a)
+  for p in [Int(power), 64 * level - 1, 64 * level, 64 * level + 1] {
+    expect value_of(x.snapped(p)) == nearest_multiple(value_of(x), p)
+  }
+}
+
+test "a tie snaps to the higher multiple, and the least nudge decides it" {
+  (count, power) = (each(Int.min_value(), -2, -1, 0, 1, Int.max_value()), each(-65, -64, 0, 1, 63))
+  low = Coordinate.times_power(count, power)
+  high = low.plus(Coordinate.times_power(1, power))
+  tie = low.midpoint(high)
+  expect tie.snapped(power) == high and low.snapped(power) == low
+  for depth in [2, 64, 65, 1 << 40] {
+    nudge = Coordinate.times_power(1, power - depth)
+    expect tie.plus(nudge).snapped(power) == high and tie.minus(nudge).snapped(power) == low
+  }
 }
 
 test "a product agrees with big integers" (a: Digits, b: Digits) {

@@ -38,6 +38,13 @@ pub fn times_power(value: Integer, power: Int) -> Integer {
   quotient
 }
 
+// Returns the multiple of 2^power that's nearest to a value, or the higher one of two.
+pub fn nearest_multiple(value: Integer, power: Int) -> Integer {
+  below = value.shr(depth + power).shl(depth + power)
+  above = below.add(exact(1, power))
+  if value.sub(below).abs().compare(value.sub(above).abs()) < 0 { below } else { above }
+}
+
 // There are few levels, so that pieces often meet.
 pub type NearLevel = Int where -4 <= it <= 4
 pub type Digits = List<(NearLevel, Digit)> where it.size <= 8
