@@ -19,6 +19,7 @@ pub type Transform<n> = transform.Transform<n>
 pub type View<n> = frame.View<n>
 pub type Radius = frame.Radius
 pub type Tolerance = frame.Tolerance
+pub type Grid = frame.Grid
 pub type Frame<n, F: rounding.Precision> = frame.Frame<n, F>
 pub type Local<n, F: rounding.Precision> = frame.Local<n, F>
 pub type Placement<n, F: rounding.Precision> = frame.Placement<n, F>

@@ -13,6 +13,9 @@ import ./transform { Transform }
 pub type Radius = F64 where it.is_finite() and it >= 0.0
 pub type Tolerance = F64 where it.is_finite() and it > 0.0
 
+// A grid through the world's origin, whose points are 2 to this power apart on the screen.
+pub type Grid = Int where 0 <= it <= 60
+
 // The points that the camera takes to within `radius` of the middle of the screen, on every axis.
 pub data View<n> { camera: Transform<n>, radius: Radius }
 
@@ -40,11 +43,13 @@ internal fn View.world_radius<n>(self) -> Coordinate {
   in_world
 }
 
-// A frame's floats are screen coordinates for the camera that it was last centered on. They stay
-// good while the real camera moves, so they can be kept in a vertex buffer until it's recentered.
+// A frame's floats are screen coordinates for its own camera, and depend on nothing else. They stay
+// good while the real camera moves, so they can be kept in a vertex buffer until it's recentered,
+// and used again by any frame that has the same camera.
 pub type Frame<n, F: Precision> {
   pub readonly camera: Transform<n>,
   pub readonly tolerance: Tolerance,
+  pub readonly grid: Grid?,
 }
 
 // A position in a frame. On each axis, the truth is at most `error` away from `at`.
@@ -87,28 +92,43 @@ pub spec fn is_easily_drawn<n, F: Precision>(
     and allowed >= two_to(max(zoomed_by, 0) - range + 1)
 }
 
-// Returns a frame that's centered on the view.
-pub fn Frame.new<n, F: Precision>(view: View<n>, tolerance: Tolerance) -> Frame<n, F>
-    fails TooCoarse {
+// Returns a frame with the view's zoom. It's centered on the grid point nearest to the view's
+// center, or on that center itself if there's no grid, or if the floats can't cover the view from
+// that point.
+pub fn Frame.new<n, F: Precision>(
+  view: View<n>,
+  tolerance: Tolerance,
+  grid: Grid? = none,
+) -> Frame<n, F> fails TooCoarse {
   claim if succeeds { not result.needs_recentering(view) }
   claim if succeeds {
-    result.camera == view.camera and result.tolerance == tolerance
+    result.camera.zoom == view.camera.zoom and result.tolerance == tolerance and result.grid == grid
   }
+
+  claim if succeeds and grid is none { result.camera == view.camera }
 
   claim if is_easily_drawn<n, F>(view, view.camera, tolerance) { succeeds }
 
-  frame = Frame<n, F> { camera: view.camera, tolerance }
+  if grid is some(power) {
+    on_grid = Frame<n, F> { camera: view.camera.snapped(power), tolerance, grid }
+    if not on_grid.needs_recentering(view) { return on_grid }
+  }
+
+  frame = Frame<n, F> { camera: view.camera, tolerance, grid }
   if frame.needs_recentering(view) { fail TooCoarse { radius: view.radius, tolerance } }
   frame
 }
 
-// Centers the frame on the view. Any floats that it gave before then have to be worked out again.
+// Centers the frame as `new` would. If that changes its camera, any floats that it gave before then
+// have to be worked out again.
 pub fn Frame.recenter<n, F: Precision>(edit self, view: View<n>) fails TooCoarse {
   claim if succeeds { not @needs_recentering(view) } else { identical(self, old self) }
-  claim if succeeds { @camera == view.camera and @tolerance == old @tolerance }
+  claim @tolerance == old @tolerance and @grid == old @grid
+  claim if succeeds { @camera.zoom == view.camera.zoom }
+  claim if succeeds and @grid is none { @camera == view.camera }
   claim if is_easily_drawn<n, F>(view, view.camera, old @tolerance) { succeeds }
 
-  self = Frame<n, F>.new(view, @tolerance)
+  self = Frame<n, F>.new(view, @tolerance, @grid)
 }
 
 // For claims: a position is under 2^reach on every axis of the frame, and the floats go that far.

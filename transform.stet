@@ -63,6 +63,13 @@ pub fn Transform.inverse<n>(self) -> Transform<n> fails OutOfRange {
   Transform { center: @center.negated().scaled(@zoom), zoom: opposite(@zoom) }
 }
 
+// Moves a camera to the nearest point of a grid through the world's origin, whose points are
+// 2^power apart on the screen.
+internal fn Transform.snapped<n>(self, power: Int) -> Transform<n> {
+  in_world = i128(power) - @zoom
+  Transform { center: Position.by_axis(i => @center.axes[i].snapped(in_world)), zoom: @zoom }
+}
+
 fn opposite(power: Int) -> Int fails OutOfRange {
   if power == Int.min_value() { fail OutOfRange {} }
   -power
