@@ -102,9 +102,14 @@ type SmallPower = Int where -12 <= it <= 12
 type Move = pan([Pan; 4], SmallPower) | zoom(SmallPower) | leap(NearPower)
 type Moves = List<Move> where it.size <= 10
 
-fn check_journey<n, F: Precision + Float>(center: [Digits], tolerance: F64, moves: Moves) {
+fn check_journey<n, F: Precision + Float>(
+  center: [Digits],
+  tolerance: F64,
+  moves: Moves,
+  grid: Grid? = none,
+) {
   var view = View { camera: Transform { center: built_point<n>(center), zoom: 0 }, radius: 960.0 }
-  var frame = Frame<n, F>.new(view, tolerance)
+  var frame = Frame<n, F>.new(view, tolerance, grid)
   for move in moves {
     view = match move {
       :pan(pixels, power) => moved(view, on_axes<n, Int>(pixels.map(x => Int(x))), power, 0)
@@ -132,6 +137,11 @@ test "so is a frame in three dimensions" (center: [Digits; 3], moves: Moves) {
 test "so is a frame in one dimension, or in four" (center: [Digits; 4], moves: Moves) {
   check_journey<1, F64>(center, 1e-10, moves)
   check_journey<4, F32>(center, 0.01, moves)
+}
+
+test "so is a frame with a grid" (center: [Digits; 3], moves: Moves, grid: Grid) {
+  check_journey<2, F32>(center, 0.01, moves, grid)
+  check_journey<3, F64>(center, 1e-10, moves, grid)
 }
 
 const home = View<2> { camera: Transform.identity(), radius: 1000.0 }

@@ -1,8 +1,12 @@
 // Frames that are centered on a grid.
 import ./coordinate { Coordinate }
 import ./frame { Frame, Grid, TooCoarse, View }
+import ./model { exact, exact_float, nearest_multiple, times_power, value_of }
 import ./position { Position }
-import ./scenes { exactly, plain_view, point, view_on }
+import ./rounding { Precision }
+import ./scenes {
+  Mark, Scene, Stroke, exactly, expect_drawn_at, marked, plain_view, point, stops_in_view, view_on,
+}
 
 fn view_at(x: Int, y: Int) -> View<2> { view_on(Position.from_ints([x, y]), 0) }
 
@@ -110,4 +114,64 @@ test "a view that's too wide is refused with a grid too, and the frame stays as 
   var frame = on_grid(view_at(5000, -7000))
   expect frame.recenter(wide) fails TooCoarse { .. }
   expect frame == on_grid(view_at(5000, -7000))
+}
+
+// With a tolerance of 0.01, the floats are good out to 2^reach from the frame's center.
+fn check_center<n, F: Precision>(scene: Scene, grid: Grid, reach: Int) {
+  view = scene.view<n>()
+  zoom = view.camera.zoom
+  wanted = view.camera.center.axes.map(value_of)
+  nearest = wanted.map(x => nearest_multiple(x, grid - zoom))
+  edges = List.filled_by(n, i => {
+    times_power(nearest[i].sub(wanted[i]).abs(), zoom).add(exact_float(view.radius))
+  })
+
+  fits = edges.all(edge => edge.compare(exact(1, reach)) < 0)
+  frame = Frame<n, F>.new(view, 0.01, grid)
+  expect frame.camera.center.axes.map(value_of) == if fits { nearest } else { wanted }
+  expect frame.camera.zoom == zoom and not frame.needs_recentering(view)
+
+  var recentered = Frame<n, F>.new(plain_view<n>(), 0.01, grid)
+  recentered.recenter(view)
+  expect recentered == frame
+}
+
+test "a frame's center agrees with big integers" (scene: Scene, grid: Grid) {
+  check_center<1, F64>(scene, grid, 45)
+  check_center<2, F32>(scene, grid, 16)
+  check_center<3, F64>(scene, grid, 45)
+  check_center<4, F32>(scene, grid, 16)
+}
+
+fn check_same_floats<n, F: Precision>(scene: Scene, grid: Grid, marks: [Mark]) {
+  view = scene.view<n>()
+  first = Frame<n, F>.new(view, 0.01, grid)
+  second = Frame<n, F>.new(View { camera: first.camera, radius: 3.0 }, 0.5)
+  spot = marked(view, marks)
+  expect second.camera == first.camera and second.local(spot) == first.local(spot)
+}
+
+test "frames with one camera give the same floats, whatever their views, tolerances and grids" (
+  scene: Scene,
+  grid: Grid,
+  marks: [Mark; 4],
+) {
+  check_same_floats<2, F32>(scene, grid, marks)
+  check_same_floats<4, F64>(scene, grid, marks)
+}
+
+fn check_cut<n, F: Precision + Float>(scene: Scene, grid: Grid, stroke: Stroke) {
+  view = scene.view<n>()
+  frame = Frame<n, F>.new(view, 0.01, grid)
+  (from, to) = stroke.ends(view)
+  (cut, stops) = (frame.cutter(view).cut_segment(from, to), stops_in_view(view, from, to))
+  expect (cut is none) == stops.is_empty()
+  (first, last) = cut else return
+  expect_drawn_at(frame, view, first, from, to, stops[0])
+  expect_drawn_at(frame, view, last, from, to, stops[stops.size - 1])
+}
+
+test "a cut is drawn within the tolerance on any grid" (scene: Scene, grid: Grid, stroke: Stroke) {
+  check_cut<2, F32>(scene, grid, stroke)
+  check_cut<3, F64>(scene, grid, stroke)
 }
