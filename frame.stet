@@ -94,8 +94,8 @@ pub spec fn is_easily_drawn<n, F: Precision>(
 
 // Returns a frame with the view's zoom. It's centered on the grid point nearest to the view's
 // center, or on that center itself if there's no grid, or if the floats can't cover the view from
-// that point.
-pub fn Frame.new<n, F: Precision>(
+// that point. It's inline, which lets a caller's loop skip copying the camera.
+pub inline fn Frame.new<n, F: Precision>(
   view: View<n>,
   tolerance: Tolerance,
   grid: Grid? = none,
