@@ -3,7 +3,7 @@
 // A digit is any Int, so it may be negative. That keeps a number such as 2^1000 - 1 down to two
 // pieces, where unsigned digits would fill the gap with ones. There are still just 2^64 digits to
 // choose from, so there is just one way to write each number.
-import ./meaning { decoded_f64, is_rising, total, two_to }
+import ./meaning { decoded_f64, is_nearest_multiple, is_rising, total, two_to }
 import ./notation
 import ./rounding { rounded_difference }
 
@@ -185,13 +185,28 @@ internal fn Coordinate.shifted(self, power: Power) -> Coordinate {
 
 // Returns the nearest multiple of 2^power. A tie goes to the higher one.
 internal fn Coordinate.snapped(self, power: Power) -> Coordinate {
-  @shifted(-power).nearest_whole().shifted(power)
+  claim is_nearest_multiple(result.exact(), @exact(), two_to(power))
+
+  steps = @shifted(-power)
+  whole = steps.nearest_whole()
+  proof meaning.sum_scales(steps.pieces, [], @pieces, -power, power)
+  proof meaning.nearest_scales(whole.pieces, steps.pieces, power)
+  whole.shifted(power)
 }
 
 // Digits may be negative, so dropping those below level 0 all but rounds a number. They always come
 // to less than a half, but can come to a little less than minus a half.
 fn Coordinate.nearest_whole(self) -> Coordinate {
+  claim is_nearest_multiple(result.exact(), @exact(), two_to(0))
+
   point = @pieces.partition_point(piece => piece.level < 0)
+  proof {
+    meaning.total_splits(@pieces, point)
+    meaning.tail_is_small(@pieces[..point], 0)
+    meaning.total_is_whole(@pieces[point..])
+    meaning.exponents_add(-1, 1)
+  }
+
   whole = Coordinate { pieces: copy @pieces[point..] }
   if compare_pieces(@pieces[..point], Coordinate.times_power(-1, -1).pieces) >= 0 { return whole }
   whole.minus(Coordinate.from_int(1))

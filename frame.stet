@@ -92,6 +92,18 @@ pub spec fn is_easily_drawn<n, F: Precision>(
     and allowed >= two_to(max(zoomed_by, 0) - range + 1)
 }
 
+// For claims: the frame is on the nearest point of its grid. It's on the view's camera if it has no
+// grid, or if it would need recentering on that point.
+pub spec fn Frame.is_centered_for<n, F: Precision>(self, view: View<n>) -> Bool {
+  grid = @grid else return @camera == view.camera
+  on_grid = Frame<n, F> { ..self, camera: view.camera.snapped(grid) }
+  if on_grid.needs_recentering(view) {
+    @camera == view.camera
+  } else {
+    @camera.is_snapped_from(view.camera, grid)
+  }
+}
+
 // Returns a frame with the view's zoom. It's centered on the grid point nearest to the view's
 // center, or on that center itself if there's no grid, or if the floats can't cover the view from
 // that point. It's inline, which lets a caller's loop skip copying the camera.
@@ -102,10 +114,8 @@ pub inline fn Frame.new<n, F: Precision>(
 ) -> Frame<n, F> fails TooCoarse {
   claim if succeeds { not result.needs_recentering(view) }
   claim if succeeds {
-    result.camera.zoom == view.camera.zoom and result.tolerance == tolerance and result.grid == grid
+    result.is_centered_for(view) and result.tolerance == tolerance and result.grid == grid
   }
-
-  claim if succeeds and grid is none { result.camera == view.camera }
 
   claim if is_easily_drawn<n, F>(view, view.camera, tolerance) { succeeds }
 
@@ -124,8 +134,7 @@ pub inline fn Frame.new<n, F: Precision>(
 pub fn Frame.recenter<n, F: Precision>(edit self, view: View<n>) fails TooCoarse {
   claim if succeeds { not @needs_recentering(view) } else { identical(self, old self) }
   claim @tolerance == old @tolerance and @grid == old @grid
-  claim if succeeds { @camera.zoom == view.camera.zoom }
-  claim if succeeds and @grid is none { @camera == view.camera }
+  claim if succeeds { @is_centered_for(view) }
   claim if is_easily_drawn<n, F>(view, view.camera, old @tolerance) { succeeds }
 
   self = Frame<n, F>.new(view, @tolerance, @grid)

@@ -77,6 +77,11 @@ pub spec fn sign(n: Int) -> Int {
   if n > 0 { 1 } else if n < 0 { -1 } else { 0 }
 }
 
+// No multiple of the step is nearer to the value, and of two that are as near, it's the higher.
+pub spec fn is_nearest_multiple(multiple: Int, value: Int, step: Int) -> Bool {
+  step > 0 and multiple % step == 0 and -step < 2 * (multiple - value) <= step
+}
+
 pub proof fn exponents_add(exponent: Int, n: Int) {
   require exponent >= -(1 << 70), n >= 0
   claim two_to(exponent + n) == two_to(exponent) * pow2(n)
@@ -249,6 +254,45 @@ pub proof fn total_splits(pieces: [Piece], at: Int) {
   if at < pieces.size { total_splits(pieces[..pieces.size - 1], at) }
 }
 
+// Pieces that aren't below level 0 come to a whole number.
+pub proof fn total_is_whole(pieces: [Piece]) {
+  require every piece in pieces { piece.level >= 0 }
+  claim total(pieces, 0) % two_to(0) == 0
+
+  if pieces.size > 0 {
+    (rest, top) = (pieces[..pieces.size - 1], pieces[pieces.size - 1])
+    total_is_whole(rest)
+    exponents_add(0, 64 * top.level)
+    is_multiple(
+      total(pieces, 0),
+      total(rest, 0) / two_to(0) + top.digit * pow2(64 * top.level),
+      two_to(0),
+    )
+  }
+}
+
+proof fn is_multiple(product: Int, count: Int, step: Int) {
+  require step > 0, product == count * step
+  claim product % step == 0
+}
+
+// The nearest whole number, times 2^power, is the nearest multiple of that.
+pub proof fn nearest_scales(whole: [Piece], value: [Piece], power: Int) {
+  spec gap = total(whole, 0) - total(value, 0)
+  spec scaled_gap = total(whole, power) - total(value, power)
+
+  require power.abs() <= 1 << 68, is_nearest_multiple(total(whole, 0), total(value, 0), two_to(0))
+
+  claim is_nearest_multiple(total(whole, power), total(value, power), two_to(power))
+
+  total_multiplies(whole, power)
+  is_multiple(total(whole, power), total(whole, 0) / two_to(0), two_to(power))
+  gap_is_scaled(whole, value, 0, power)
+  two_to_is_scaled(0, power)
+  sign_is_kept(two_to(power) + 2 * scaled_gap, two_to(0) + 2 * gap, power)
+  sign_is_kept(two_to(power) - 2 * scaled_gap, two_to(0) - 2 * gap, power)
+}
+
 // Floats that aren't negative compare as their values do.
 pub proof fn floats_are_ordered(x: F64, y: F64) {
   spec (low, high) = (decoded_f64(x), decoded_f64(y))
@@ -341,7 +385,7 @@ pub proof fn one_form(a: [Piece], b: [Piece]) {
 
 // A sum stays true when all of it is multiplied by 2^n, even if n is negative.
 pub proof fn sum_scales(sum: [Piece], a: [Piece], b: [Piece], power: Int, n: Int) {
-  require power.abs() <= 1 << 66, n.abs() <= 1 << 66
+  require power.abs() <= 1 << 67, n.abs() <= 1 << 67
   require total(sum, 0) == total(a, 0) + total(b, power)
   claim total(sum, n) == total(a, n) + total(b, power + n)
 

@@ -1,6 +1,6 @@
 // The rules that span several calls. This file is only here for its proofs, and users can't import
 // it.
-import ./frame { Cutter, Frame, Local, Placement, View, cut_outline }
+import ./frame { Cutter, Frame, Grid, Local, Placement, Tolerance, View, cut_outline }
 import ./meaning { decoded_f64, distance, two_to }
 import ./position { Position }
 import ./rounding { Precision, is_within, nearest_float }
@@ -91,6 +91,75 @@ pub fn undo<n>(camera: Transform<n>, point: Position<n>) -> Bool {
   }
 
   unapplied == point and inverted == point
+}
+
+// Frames with the same center and zoom give a point the same floats, whatever else they differ in.
+pub proof fn floats_can_be_reused<n, F: Precision>(
+  a: Frame<n, F>,
+  b: Frame<n, F>,
+  point: Position<n>,
+) {
+  require a.camera == b.camera
+  claim identical(a.local(point), b.local(point))
+}
+
+// A grid makes no difference to which views are refused.
+pub fn center_with_and_without<n, F: Precision>(
+  view: View<n>,
+  tolerance: Tolerance,
+  grid: Grid,
+) -> Bool {
+  claim result
+
+  is_accepted<n, F>(view, tolerance, grid) == is_accepted<n, F>(view, tolerance, none)
+}
+
+fn is_accepted<n, F: Precision>(view: View<n>, tolerance: Tolerance, grid: Grid?) -> Bool {
+  _ = Frame<n, F>.new(view, tolerance, grid) catch _ { return false }
+  true
+}
+
+// A frame is never left off its grid while the radius and half of the spacing come to less than
+// 2^22 tolerances, or 2^51 for F64s, and nothing is near overflow or underflow.
+pub fn center_on_a_fine_grid<n, F: Precision>(
+  view: View<n>,
+  tolerance: Tolerance,
+  grid: Grid,
+) -> Frame<n, F> {
+  spec edge = decoded_f64(view.radius).exact() + two_to(grid - 1)
+  spec allowed = decoded_f64(tolerance).exact()
+
+  claim if edge < (1 << (F.significand_bits - 2)) * allowed
+      and edge < two_to(F.exponent_range)
+      and allowed >= two_to(1 - F.exponent_range) {
+    succeeds and result.camera.is_snapped_from(view.camera, grid)
+  }
+
+  snapped = view.camera.snapped(grid)
+  proof grid_point_is_near(view.camera, snapped, grid)
+  Frame<n, F>.new(view, tolerance, grid)
+}
+
+// On the screen, the nearest grid point is at most half of the spacing away.
+proof fn grid_point_is_near<n>(camera: Transform<n>, snapped: Transform<n>, grid: Grid) {
+  require snapped.is_snapped_from(camera, grid)
+  claim every i in 0..n {
+    distance(camera.image(snapped.center, i), 0) <= two_to(grid - 1)
+  } by {
+    (gap, image) =
+      (snapped.center.exact(i) - camera.center.exact(i), camera.image(snapped.center, i))
+    step = two_to(grid - camera.zoom)
+    meaning.gap_is_scaled(
+      snapped.center.axes[i].pieces,
+      camera.center.axes[i].pieces,
+      0,
+      camera.zoom,
+    )
+    meaning.two_to_is_scaled(grid - camera.zoom, camera.zoom)
+    meaning.sign_is_kept(two_to(grid) + 2 * image, step + 2 * gap, camera.zoom)
+    meaning.sign_is_kept(two_to(grid) - 2 * image, step - 2 * gap, camera.zoom)
+    meaning.exponents_add(grid - 1, 1)
+  }
 }
 
 // Returns the power of two, in the screen's units, that separates the floats around a point in
@@ -309,6 +378,9 @@ fn use_each_rule<n>(view: View<n>, point: Position<n>) {
 fn use_frame_rules<n, F: Precision + Float>(view: View<n>, point: Position<n>) {
   var frame = Frame<n, F>.new(view, 1.0)
   frame.recenter(view)
+  _ = center_with_and_without<n, F>(view, 1.0, 12)
+  _ = center_on_a_fine_grid<n, F>(view, 1.0, 12)
+  proof floats_can_be_reused(frame, frame, point)
   if draw(frame, view, point) is some((local, placement)) { _ = placement.on_screen(local.at) }
   _ = spacing_in_view(frame, view, point, 0)
   cutter = frame.cutter(view)

@@ -2,6 +2,7 @@
 import bytes { Bytes }
 import json { Json }
 import ./coordinate { OutOfRange }
+import ./meaning { is_nearest_multiple, two_to }
 import ./position { Position }
 
 // Takes a point p to (p - center) * 2^zoom. Any run of pans and zooms comes to just one of these,
@@ -63,9 +64,19 @@ pub fn Transform.inverse<n>(self) -> Transform<n> fails OutOfRange {
   Transform { center: @center.negated().scaled(@zoom), zoom: opposite(@zoom) }
 }
 
+// For claims: this is a camera moved to its nearest point on a grid through the world's origin,
+// whose points are 2^power apart on the screen.
+pub spec fn Transform.is_snapped_from<n>(self, camera: Transform<n>, power: Int) -> Bool {
+  @zoom == camera.zoom and every i in 0..n {
+    is_nearest_multiple(@center.exact(i), camera.center.exact(i), two_to(power - camera.zoom))
+  }
+}
+
 // Moves a camera to the nearest point of a grid through the world's origin, whose points are
 // 2^power apart on the screen.
 internal fn Transform.snapped<n>(self, power: Int) -> Transform<n> {
+  claim result.is_snapped_from(self, power)
+
   in_world = i128(power) - @zoom
   Transform { center: Position.by_axis(i => @center.axes[i].snapped(in_world)), zoom: @zoom }
 }
