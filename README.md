@@ -48,14 +48,49 @@ demo/main.stet keeps a vertex buffer through a long dive and then dives on a str
 | `Position<n>`, a point or an offset | `origin`, `from_ints`, `from_floats`, `Position { axes }` | `plus`, `minus`, `negated`, `midpoint`, `scaled` |
 | `Transform<n>`, which takes p to (p - center) * 2^zoom | `identity`, `panning`, `zooming`, `Transform { center, zoom }` | `then`, `inverse`, `apply`, `unapply` |
 | `View<n>` | `View { camera, radius }` | `shows_point`, `shows_segment`, `shows_box` |
-| `Frame<n, F>`, where F is F32 or F64 | `new(view, tolerance)` | `needs_recentering`, `recenter`, `local`, `placement`, `position`, `cutter` |
+| `Frame<n, F>`, where F is F32 or F64 | `new(view, tolerance)`, `new(view, tolerance, grid)` | `needs_recentering`, `recenter`, `local`, `placement`, `position`, `cutter` |
 | `Cutter<n, F>` | `frame.cutter(view)` | `cut_segment`, `cut_box`, and in two dimensions the function `cut_outline(cutter, corners)` |
 
 The first three have `==`, can be a Map's keys, and can be saved as JSON or bytes. If you take them from strangers, refuse a position for which `scaled(0)` fails. It's beyond any zoom's reach, and a sum with it might not be read back.
 
-A **view** is a camera and a radius: the square or cube that reaches that far from the middle of the screen. The radius and the tolerance are in the screen's units. `local` gives a position's nearest floats and an `error` bound, both in the screen units of the camera that the frame was last centered on. Those floats can be kept until the next `recenter`. `placement` gives the `center` and `scale` that draw them in the current view, as `(at - center) * scale`, or none if the frame needs recentering.
+A **view** is a camera and a radius: the square or cube that reaches that far from the middle of the screen. The radius and the tolerance are in the screen's units. `local` gives a position's nearest floats and an `error` bound, both in the screen units of `frame.camera`, which has the center and zoom that the frame took when it was last centered. Those floats can be kept until the next `recenter`. `placement` gives the `center` and `scale` that draw them in the current view, as `(at - center) * scale`, or none if the frame needs recentering.
 
-A call fails with `NotFinite` for an infinity or a NaN, `OutOfRange` for a scale whose exponent doesn't fit in an Int, `TooCoarse` if even a centered frame can't meet the tolerance, or `NeedsRecentering` if a frame that's asking is used for a cutter. Adding, subtracting and taking a midpoint have no failure. A radius below 0, a tolerance that isn't above 0, or either that isn't finite is the caller's bug, and panics.
+A call fails with `NotFinite` for an infinity or a NaN, `OutOfRange` for a scale whose exponent doesn't fit in an Int, `TooCoarse` if even a centered frame can't meet the tolerance, or `NeedsRecentering` if a frame that's asking is used for a cutter. Adding, subtracting and taking a midpoint have no failure. A radius below 0, a tolerance that isn't above 0, either that isn't finite, or a grid that isn't from 0 to 60 is the caller's bug, and panics.
+
+## Caching floats with a grid
+A frame that's made with `grid: g` takes the view's zoom, and is centered on the nearest point of a grid through the world's origin, whose points are 2^g apart on the screen. A tie goes to the higher one. It keeps the grid through every `recenter`, and the view's own camera doesn't move. So coming back to about the same place gives the same `frame.camera`, and since a point's floats depend on nothing else, that can be a cache's key:
+
+```stet
+import me/everyscale { Frame, Position, Transform, View }
+
+fn main() {
+  points = [Position.from_ints([5100, -7050])]
+  var view = View { camera: Transform<2>.identity(), radius: 1000.0 }
+  var frame = Frame<2, F32>.new(view, tolerance: 0.01, grid: 12)  // The spacing is 4096 pixels.
+  var buffers = Map<Transform<2>, List<[F32; 2]>>()
+  var pixels = List<[F32; 2]>()
+
+  // Go far away, and come back to nearly the same place, twice.
+  for center in [[100_000, 0], [5000, -7000], [100_001, 0], [4500, -7900]] {
+    view.camera.center = Position.from_ints(center)
+    if frame.needs_recentering(view) { frame.recenter(view) }
+    buffer = buffers.get_or_insert_by(frame.camera, () => {
+      points.filter_map(point => frame.local(point)?.at)
+    })
+
+    placement = frame.placement(view) else panic("the frame was just checked")
+    pixels = buffer.map(at => placement.on_screen(at))
+  }
+
+  Console.print("{buffers.size} buffers, on {frame.camera.center}")  // 2 buffers, on (4096, -8192)
+  Console.print("{pixels}")  // [[600, 850]]
+}
+```
+
+- **Choose g so that the radius plus 2^(g - 1) is under 2^22 tolerances,** or 2^51 with F64s. For the frame above, that's up to 16. A larger g gives more hits, but leaves less room to pan or zoom in before the frame asks.
+- A grid that's too coarse still draws correctly, and no view is refused because of it. Where the floats can't cover the view from the nearest grid point, the frame is centered on the camera instead, so the cache will usually miss.
+- Cache only points' floats, and keep F32s and F64s apart. A placement or a cut shape belongs to one view, and so does a buffer that leaves out what the view hides.
+- The cache is yours, so drop a buffer when its points change, and limit how many you keep.
 
 ## Lines and shapes
 `shows_point`, `shows_segment` and `shows_box` say exactly whether any of a shape is in a view, whose edge counts as inside. They need no frame. Use them to skip hidden things, or with a small view to find the stroke under the pointer. A box is solid, and is given by two opposite corners in any order.
@@ -81,7 +116,9 @@ These hold for every call that returns. The rules about positions, transforms, f
 - If a frame isn't asking to be recentered, every point in view has floats. On the screen, their `error` is at most a quarter of the tolerance, and neighboring floats are at most the tolerance apart.
 - `placement` is none exactly when the frame asks. In exact arithmetic, `(at - center) * scale` puts every point in view within half the tolerance of its true place. `on_screen` uses that formula on every axis, but what its own rounding adds is only tested.
 - A frame doesn't ask, and `new` and `recenter` aren't refused, while the whole view is less than 2^22 tolerances from the frame's center (2^51 with F64s) and nothing is near the floats' overflow or underflow. NOTES.md gives those limits.
-- A frame that has just been made or recentered has the view's camera and the caller's tolerance, and a recentering that's refused changes nothing.
+- A frame that has just been made or recentered has the view's zoom, and the caller's tolerance and grid. Its center is exactly the nearest grid point, with ties going to the higher one, unless it has no grid or would ask to be recentered there. Then it's the camera's center. A recentering that's refused changes nothing.
+- A grid makes no difference to which views are refused. The grid point is always used if g is chosen as above, and nothing is near the floats' overflow or underflow.
+- Two frames of one kind of float, with the same center and zoom, give every point the same floats and the same `error`.
 - A view shows a point, a segment or a box exactly when some of it is in view, and a segment or a box is cut to none exactly when it isn't shown. `cutter` is refused exactly when the frame asks.
 - A cut segment's ends stand for the first and last of its points that are in view, and a cut box's corners for those of its overlap with the view. Each corner of a cut outline stands for an exact point in view, but that those are the right points is only tested.
 - The floats of each such end or corner are finite and within `error` of that point, and on the screen `error` is at most a quarter of the tolerance. In exact arithmetic, `(at - center) * scale` puts them within half the tolerance of it.
@@ -90,16 +127,16 @@ The claims read a float's value from its bits, as IEEE 754 defines it. meaning.s
 
 ## What's checked at run time
 - A frame that has just been made or recentered doesn't ask again for that view. `new` and `recenter` check this on every call, and fail with `TooCoarse` otherwise.
-- A radius and a tolerance are in range, wherever the caller's code doesn't prove it.
+- A radius, a tolerance and a grid are in range, wherever the caller's code doesn't prove it.
 - No piece goes past about 2^(2^68) or its reciprocal, even in the products that cutting works with. That would panic, but it takes more than 2^64 sums or midpoints in a row. Even so, code under `must not panic` can't add or scale coordinates, or test or cut shapes.
 
 ## What's only tested
 Most of these are compared with big integers, on generated inputs and at the floats' limits.
 - With its rounding, `on_screen` draws a view's corners and points inside it within the tolerance, through pans and through zooms in and out.
-- Frames, segments and boxes keep their rules in one and four dimensions too.
+- Frames, grids, segments and boxes keep their rules in one and four dimensions too.
 - The floats from `local` and `to_float` are the nearest ones, with ties going to the even one, and there are none only if they would overflow. `position` turns a frame's floats back into their exact position.
 - A cut's ends and corners are the nearest floats too, with an error of 0 only if they're exact. They're the same as a point's, and the same whichever way an edge runs. `on_screen` draws them within the tolerance, and cutting doesn't panic.
 - A cut outline winds as the true one does, is none only in the cases above, and comes back corner for corner if it's in view. That's tested on generated outlines, and on every triangle of a grid around the view.
 - JSON, bytes and a coordinate's text read back what was written, for exponents up to 2^66 either way, or 2^67 in bytes. Equal values are one key in a Map.
 - Transforms and `position` are refused only in the cases above, and a scale that's out of range is refused.
-- A program that imports the package passes `stet release`, even under `must terminate`. test/importer.sh releases the example above, and a program that makes every call.
+- A program that imports the package passes `stet release`, even under `must terminate`. test/importer.sh releases the examples above, and a program that makes every call.

@@ -12,11 +12,14 @@ stet new "$work/app" tool empty
 cd "$work/app"
 stet add "$package" me/everyscale
 
-# The README's example is released, and prints what its comments say.
-sed -n '/^```stet$/,/^```$/p' "$package/README.md" | grep -v '^```' > src/main.stet
-stet release
-sed -n 's|.*Console.print(.*)  // ||p' src/main.stet > "$work/expected"
-out/main | diff "$work/expected" -
+# Each of the README's examples is released, and prints what its comments say.
+for example in $(seq "$(grep -c '^```stet$' "$package/README.md")"); do
+  awk -v wanted="$example" '/^```/ { inside = $0 == "```stet" && ++seen == wanted; next } inside' \
+    "$package/README.md" > src/main.stet
+  stet release
+  sed -n 's|.*Console.print(.*)  // ||p' src/main.stet > "$work/expected"
+  out/main | diff "$work/expected" -
+done
 
 # So is a program that makes every call, with both kinds of float and in several dimensions.
 cat > src/main.stet <<'END'
@@ -66,6 +69,17 @@ fn use_dimensions<n>(three: Int) {
   Console.print("{single.placement(view)?.on_screen([F32(144); n]) == [F32(144); n]}")
   Console.print("{double.placement(view)?.on_screen([144.0; n]) == [144.0; n]}")
   use_shapes(view, single, double, p, q.scaled(three))
+  use_grids(view, three)
+}
+
+// The camera is on 3 with a zoom of 2^3, so these grids' points are 2 and 8 apart in the world.
+fn use_grids<n>(view: View<n>, three: Int) {
+  var single = Frame<n, F32>.new(view, 0.01, grid: three + 1)
+  var double = Frame<n, F64>.new(view, 0.01, grid: three + 3)
+  single.recenter(view)
+  double.recenter(view)
+  Console.print("{single.camera.center == Position.from_ints([4; n]) and single.grid == 4}")
+  Console.print("{double.camera.center == Position<n>.origin() and double.grid == 6}")
 }
 
 // `inside` is the middle of the view, and `outside` is beyond it on every axis.
@@ -99,6 +113,22 @@ test "$(out/main a b c | sort -u)" = true
 printf 'must terminate\n\n' | cat - src/main.stet > "$work/strict.stet"
 cp "$work/strict.stet" src/main.stet
 stet release
+
+# A grid that's out of range is the caller's bug, and panics.
+cat > src/main.stet <<'END'
+import me/everyscale { Frame, Transform, View }
+
+fn main() {
+  grid = Env.args()[0].to_int() else panic("the argument is a number")
+  view = View { camera: Transform<2>.identity(), radius: 1000.0 }
+  Console.print("{Frame<2, F32>.new(view, 0.01, grid).grid == grid}")
+}
+END
+stet release
+for grid in 0 60; do test "$(out/main $grid)" = true; done
+for grid in -1 61; do
+  out/main $grid 2>&1 | grep -q '^stopped: Where' || { echo "grid $grid didn't panic"; exit 1; }
+done
 
 # A cutter can't be used once its view has changed, or its frame has been recentered.
 for change in 'view.camera.zoom = 1' 'frame.recenter(view)'; do
