@@ -1,5 +1,5 @@
 // Times the common calls on a million points, and the rest on a coordinate with a million pieces.
-import everyscale { Coordinate, Frame, Position, Transform, View, cut_outline }
+import everyscale { Coordinate, Frame, Grid, Position, Transform, View, cut_outline }
 
 const count = 1_000_000
 
@@ -31,11 +31,24 @@ fn main() {
     }))
   })
 
+  for (name, grid) in [("frames", none), ("frames on a grid", Grid.of(12))] {
+    timed("a million {name}", () => {
+      points.count(point => {
+        moved = View { ..view, camera: Transform { center: point, zoom: 10 } }
+        Frame<2, F32>.new(moved, 0.01, grid).camera.center == point
+      })
+    })
+  }
+
   text = List.filled_by(count, i => "{2 * i + 1}*2^{i * 7919 % count * 128}").join(" + ")
   long = Coordinate.parse(text) else panic("the text is a sum")
   timed("a million pieces, read", () => Int(Coordinate.parse(text) == long))
   timed("a million pieces, written", () => "{long}".size)
   timed("a million pieces, midpoint", () => long.midpoint(long.scaled(-70)).pieces.size)
+  far = View { ..view, camera: Transform { center: Position { axes: [long, long] }, zoom: -6400 } }
+  timed("a million pieces, on a grid", () => {
+    Frame<2, F32>.new(far, 0.01, grid: 12).camera.center.axes[0].pieces.size
+  })
 
   time_cuts(frame, view, offsets)
 }
