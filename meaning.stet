@@ -263,11 +263,6 @@ pub proof fn total_is_whole(pieces: [Piece]) {
     (rest, top) = (pieces[..pieces.size - 1], pieces[pieces.size - 1])
     total_is_whole(rest)
     exponents_add(0, 64 * top.level)
-    is_multiple(
-      total(pieces, 0),
-      total(rest, 0) / two_to(0) + top.digit * pow2(64 * top.level),
-      two_to(0),
-    )
   }
 }
 
@@ -287,7 +282,6 @@ pub proof fn nearest_scales(whole: [Piece], value: [Piece], power: Int) {
 
   total_multiplies(whole, power)
   is_multiple(total(whole, power), total(whole, 0) / two_to(0), two_to(power))
-  gap_is_scaled(whole, value, 0, power)
   two_to_is_scaled(0, power)
   sign_is_kept(two_to(power) + 2 * scaled_gap, two_to(0) + 2 * gap, power)
   sign_is_kept(two_to(power) - 2 * scaled_gap, two_to(0) - 2 * gap, power)

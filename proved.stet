@@ -380,6 +380,8 @@ fn use_frame_rules<n, F: Precision + Float>(view: View<n>, point: Position<n>) {
   frame.recenter(view)
   _ = center_with_and_without<n, F>(view, 1.0, 12)
   _ = center_on_a_fine_grid<n, F>(view, 1.0, 12)
+
+  // Without this step the rule has no sizes to be proved for.
   proof floats_can_be_reused(frame, frame, point)
   if draw(frame, view, point) is some((local, placement)) { _ = placement.on_screen(local.at) }
   _ = spacing_in_view(frame, view, point, 0)
