@@ -114,6 +114,15 @@ pub fn center_with_and_without<n, F: Precision>(
   is_accepted<n, F>(view, tolerance, grid) == is_accepted<n, F>(view, tolerance, none)
 }
 
+// Nor does it when a frame is recentered.
+pub fn recenter_on_any_grid<n, F: Precision>(edit frame: Frame<n, F>, view: View<n>) -> Bool {
+  claim result
+
+  accepted = is_accepted<n, F>(view, frame.tolerance, none)
+  frame.recenter(view) catch _ { return not accepted }
+  accepted
+}
+
 fn is_accepted<n, F: Precision>(view: View<n>, tolerance: Tolerance, grid: Grid?) -> Bool {
   _ = Frame<n, F>.new(view, tolerance, grid) catch _ { return false }
   true
@@ -379,6 +388,7 @@ fn use_frame_rules<n, F: Precision + Float>(view: View<n>, point: Position<n>) {
   var frame = Frame<n, F>.new(view, 1.0)
   frame.recenter(view)
   _ = center_with_and_without<n, F>(view, 1.0, 12)
+  _ = recenter_on_any_grid(edit frame, view)
   _ = center_on_a_fine_grid<n, F>(view, 1.0, 12)
 
   // Without this step the rule has no sizes to be proved for.
