@@ -106,22 +106,39 @@ A gap between scales costs nothing. Making a cutter, like each `shows_` call, re
 
 ## What's proved
 These hold for every call that returns. The rules about positions, transforms, frames and shapes are proved in two and three dimensions.
+
+**Positions and transforms**
 - Sums, differences, midpoints and scalings are exact, and `compare` gives the true order.
 - Adding an offset and taking it away restores a position. A midpoint of two different points is neither of them.
 - Two positions are `==` exactly when their values are equal.
 - A sum, a difference or a scaling has at most twice as many pieces as went into it, however far apart their scales are.
-- Pans and zooms move points exactly. `then` does what its two transforms do in turn, and `inverse` and `unapply` undo `apply`.
-- Coordinates and positions that are made from Ints or floats are exact, and only infinities and NaN are refused. `scaled` isn't refused if each piece's exponent still fits in an Int.
+- Coordinates and positions that are made from Ints or floats are exact, and only infinities and NaN are refused.
+- `scaled` isn't refused if each piece's exponent still fits in an Int.
+- Pans and zooms move points exactly. `then` does what its two transforms do in turn, and `inverse` and `unapply` undo `apply`. When these calls are refused is only tested.
+
+**Frames and grids**
 - The floats from `local` are finite, and are within `error` of the true position on every axis.
-- If a frame isn't asking to be recentered, every point in view has floats. On the screen, their `error` is at most a quarter of the tolerance, and neighboring floats are at most the tolerance apart.
-- `placement` is none exactly when the frame asks. In exact arithmetic, `(at - center) * scale` puts every point in view within half the tolerance of its true place. `on_screen` uses that formula on every axis, but what its own rounding adds is only tested.
-- A frame doesn't ask, and `new` and `recenter` aren't refused, while the whole view is less than 2^22 tolerances from the frame's center (2^51 with F64s) and nothing is near the floats' overflow or underflow. NOTES.md gives those limits.
-- A frame that has just been made or recentered has the view's zoom, and the caller's tolerance and grid. Its center is exactly the nearest grid point, with ties going to the higher one, unless it has no grid or would ask to be recentered there. Then it's the camera's center. A recentering that's refused changes nothing.
-- A grid makes no difference to which views are refused. The grid point is always used if g is chosen as above, and nothing is near the floats' overflow or underflow.
 - Two frames of one kind of float, with the same center and zoom, give every point the same floats and the same `error`.
-- A view shows a point, a segment or a box exactly when some of it is in view, and a segment or a box is cut to none exactly when it isn't shown. `cutter` is refused exactly when the frame asks.
-- A cut segment's ends stand for the first and last of its points that are in view, and a cut box's corners for those of its overlap with the view. Each corner of a cut outline stands for an exact point in view, but that those are the right points is only tested.
-- The floats of each such end or corner are finite and within `error` of that point, and on the screen `error` is at most a quarter of the tolerance. In exact arithmetic, `(at - center) * scale` puts them within half the tolerance of it.
+- `placement` is none, and `cutter` is refused, exactly when the frame asks to be recentered.
+- A frame that has just been made or recentered has the view's zoom, and the caller's tolerance and grid. A recentering that's refused changes nothing.
+- Without a grid, its center is the camera's. With one, it's exactly the nearest grid point, and a tie goes to the higher one. But if the frame would ask to be recentered on that point, it takes the camera's center.
+- A grid makes no difference to which views are refused.
+- Unless the floats are near overflow or underflow (NOTES.md gives those limits):
+  - A frame doesn't ask while the whole view is less than 2^22 tolerances from its center, or 2^51 with F64s.
+  - `new` and `recenter` accept any view whose radius is less than that.
+  - They use the grid point if the radius plus 2^(g - 1) is less than that.
+
+**Shapes**
+- A view shows a point, a segment or a box exactly when some of it is in view. A segment or a box is cut to none exactly when it isn't shown.
+- A cut segment runs from the first of its points that's in view to the last. A cut box is its overlap with the view. The floats of each end or corner are finite, and are within `error` of its true place on every axis.
+- Each corner of a cut outline is within `error` of some point in view. That the outline has the right corners, and is none only when it should be, is only tested.
+
+**Drawing,** with a frame that isn't asking to be recentered
+- Every point in view has floats, and on the screen the next float is at most the tolerance away.
+- For a point in view, or an end or corner of a cut shape, `error` comes to at most a quarter of the tolerance on the screen.
+- In exact arithmetic, `(at - center) * scale` puts each of those within half the tolerance of its true place. `on_screen` uses that formula, but what its own rounding adds is only tested.
+
+The tolerance applies to each axis separately, here and in the tests. In a straight line, a point in three dimensions can be drawn a little more than the tolerance from its true place.
 
 The claims read a float's value from its bits, as IEEE 754 defines it. meaning.stet has that definition, and the tests compare the proved conversions with the processor's own.
 
