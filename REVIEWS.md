@@ -1,5 +1,71 @@
 # Reviews
 
+## 2027-01-08, at 91259a1
+A second review of the same code, which looked where the one below didn't. One small bug, in what
+README.md promises of a cache. No wrong float, lost data or panic was found. The earlier review's
+bug and gaps are still open.
+
+### Bug: with README.md's cache, coming back to the same place usually gives another key
+**Input.** Run README.md's example in "Caching floats with a grid", with these centers in its loop:
+
+```stet
+[[100_000, 0], [5000, -7000], [100_000, 0], [20_000, 0], [5000, -7000]]
+```
+
+**Right answer.** README.md says "coming back to about the same place gives the same
+`frame.camera`", which is what the ticket is for. So both visits to (5000, -7000) should have a frame
+on (4096, -8192).
+
+**What it did.** The second visit has a frame on (20480, 0), and the example prints
+`3 buffers, on (20480, 0)`. The picture is right, and each recentering is as the ticket says.
+
+That's the usual case for a camera that's dragged. With the example's loop, radius and tolerance, I
+dragged from the origin through two random places and back, 100 times. The places were within
+200,000 pixels on each axis, and each leg took 5000 steps.
+
+| Grid | Different keys on getting home | Recenterings | Buffers made |
+|-|-|-|-|
+| none | 98 | 474 | 474 |
+| 12, as in the example | 81 | 472 | 431 |
+| 16 | 1 | 513 | 39 |
+
+So someone who copies the example saves 9% of the buffers, and keeps all the others in memory.
+README.md does say that a larger g gives more hits, but not that the key depends on the route.
+
+### Gap for the owner to decide
+**A deep dive leaves ordinary drawing slow after the camera has come back.** From the identity, zoom
+in by 2^1 some number of times, each about a random whole pixel within 1000 of the middle, and then
+out as often in the same way. The camera is back at zoom 0 and near the origin, but keeps every piece.
+Then cut the 1000 segments from (-9000, -9000 + i) to (9000, 9000 - i), with F32s, a radius of 1000
+and a tolerance of 0.01:
+
+| Zooms each way | The camera's pieces on an axis | Without a grid | With g = 12 |
+|-|-|-|-|
+| 0 | 0 | 2 ms | 2 ms |
+| 200 | 5 | 12 ms | 7 ms |
+| 2000 | 33 | 310 ms | 170 ms |
+| 20,000 | 314 | 14 s | 5.5 s |
+
+README.md allows for the square of the number of pieces, so this isn't counted as a bug. But it
+doesn't say that the camera's pieces count for every edge, or how to shed them. Unlike the slow cut
+in the review below, this needs no crafted input.
+
+### What was tried
+All of it was done from separate projects that import the package, or from a clone.
+- 20,000 random scenes with grids, cuts, JSON and bytes, released as native code, as JavaScript and
+  as Wasm. All three agreed bit for bit. The JavaScript took 25 times as long as native code, and the
+  Wasm twice as long.
+- Every outline of 4, 5 and 7 corners on small grids around the view, 12 million in all, some with
+  a radius of 0. Their winding, their being none and their corners' being in view were all right.
+- 28 programs that each make one or two calls on input from JSON, under `must terminate` and
+  `must only panic explicitly`, and programs in 0, 16, 100 and 1000 dimensions. All were released.
+- A server that keeps cameras in its store, with exponents and zooms at their limits and a coordinate
+  of 2000 terms. It refused bad text, and gave the same cameras back after a restart.
+- Forging a coordinate or a frame, changing their fields, and keeping a cutter through a loop or in
+  a copy. The compiler refused each.
+- The benchmark from before grids, built then and now. Frames without a grid were as fast, within
+  the noise. Maps with a million grid points as keys took under 0.3 s at each spacing tried.
+
 ## 2027-01-08, at e43877b
 One bug, in the cost that README.md promises. No wrong answer, lost data or panic was found.
 
