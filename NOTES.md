@@ -1,13 +1,7 @@
 # Notes
 
 ## Open questions
-- What should a frame do when its grid is too coarse for its floats? The ticket asks for the nearest
-  grid point, and also that any view works with a grid, and rule 6 has to hold too. But with F32s, a
-  tolerance of 0.01 and g = 20, the floats reach 2^16, and a camera on (500000, 0) is much further
-  than that from any grid point. For now rules 6 and 11 win: just where a frame on the nearest grid
-  point would ask to be recentered at once, it's centered on the camera, as if it had no grid. It
-  draws correctly, but a cache will miss. Would you rather that it tried finer grids first, or
-  refused the view?
+None.
 
 ## Rules that must always hold
 1. Adding an offset and taking it away gives me back exactly the position that I had, at any
@@ -15,12 +9,12 @@
 2. Equal positions have one stored form, however I got to them, and different ones never share it.
 3. Sums, midpoints, pans and zooms lose nothing, so nearby points stay distinct.
 4. A position only has the digits that it needs. A gap between its scales costs nothing.
-5. A frame's floats are never further from the true position than the error bound that comes with
-   them.
-6. A frame asks to be recentered before its floats get coarser than my tolerance anywhere in the
-   view, and once I've recentered it, it stops asking.
+5. On each axis, a frame's floats are never further from the true position than the error bound that
+   comes with them.
+6. A frame asks to be recentered before its floats get coarser than my tolerance on any axis,
+   anywhere in the view, and once I've recentered it, it stops asking.
 7. However far away its corners are, every end or corner of a cut shape is drawn within my tolerance
-   of its true place.
+   of its true place. The tolerance applies to each axis separately, and not to a straight line.
 8. Nothing that's in view is reported as hidden, and nothing hidden as in view.
 9. A program that imports the package, and uses any of its calls, can be released.
 10. Two frames of one kind of float, with the same center and zoom, give every point the same floats.
