@@ -239,3 +239,28 @@ test "a segment is cut to the view in the frame's floats, until the frame needs 
   frame.recenter(far)
   expect frame.cutter(far).cut_segment(from, to) == (exactly(-1000, 16), exactly(1000, 16))
 }
+
+// This is 2^-64 + 2^-128 + ... + 2^-19200, such as a deep dive leaves in a camera.
+const crumbs = List.filled_by(300, i => "2^{-64 * (i + 1)}").join(" + ")
+
+test "a plain segment is cut exactly by a camera with many pieces" {
+  view = view_on(point([crumbs, crumbs]), 0)
+  frame = Frame<2, F32>.new(view, 0.01)
+  cut = frame.cutter(view).cut_segment(point(["-9000", "-4500"]), point(["9000", "4500"]))
+  (first, last) = cut else panic("the segment is in view")
+  expect first.at == [F32(-1000), F32(-500)] and last.at == [F32(1000), F32(500)]
+  expect first.error > 0.0 and last.error > 0.0
+}
+
+test "the finest of a camera's many pieces decides whether a segment touches the view" {
+  (from, to) = (point(["-9000", "11000"]), point(["11000", "-9000"]))
+  center = point([crumbs, "0"]).minus(point(["0", crumbs]))
+  (touching, corner) = (view_on(center, 0), exactly(1000, 1000))
+  expect touching.shows_segment(from, to)
+  expect Frame<2, F32>.new(touching, 0.01).cutter(touching).cut_segment(from, to)
+    == (corner, corner)
+
+  missing = view_on(center.minus(point(["0", "2^-20000"])), 0)
+  expect not missing.shows_segment(from, to)
+  expect Frame<2, F32>.new(missing, 0.01).cutter(missing).cut_segment(from, to) is none
+}
