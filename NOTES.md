@@ -19,6 +19,8 @@ None.
 9. A program that imports the package, and uses any of its calls, can be released.
 10. Two frames of one kind of float, with the same center and zoom, give every point the same floats.
 11. Any view that I can make or recenter a frame for without a grid works with a grid too.
+12. An edge whose ends have few pieces costs no more than in proportion to the camera's pieces, to
+    test or to cut, with or without a grid. The camera keeps every piece, and the finest one counts.
 
 ## Other rules
 - A power of two's exponent is an Int, so a zoom that goes past about 2^(2^63), in or out, is
