@@ -39,7 +39,7 @@ fn main() {
 }
 ```
 
-demo/main.stet keeps a vertex buffer through a long dive and then dives on a stroke, and bench/main.stet times the calls. Run the demo with `stet run demo/main.stet`.
+demo/main.stet keeps a vertex buffer through a long dive and then dives on a stroke, and the programs in bench/ time the calls. Run the demo with `stet run demo/main.stet`.
 
 ## The calls
 | Type | Make one with | Then |
@@ -102,7 +102,11 @@ Make one cutter for each view that you draw, and use it for all of that view's s
 
 **Keep a cut shape only until the view changes or the frame is recentered,** whichever comes first. That's shorter than for a point's floats. After a pan, a zoom out or a change of radius, the shape lacks the parts that have come into view. After a zoom in, its ends are outside the view, where the tolerance no longer covers them. The compiler refuses to use a cutter after either change, but can't stop you from drawing an old cut.
 
-A gap between scales costs nothing. Making a cutter, like each `shows_` call, reads all of the camera's pieces. After that, a segment that's wholly in view costs about twice what its ends' floats do, and one that's beyond an edge costs less than they do. Any other edge takes a few microseconds, and its time and memory can grow with the square of the number of pieces. With 1000 pieces on each axis that's up to a second and 70 MB, so limit the size of coordinates that strangers send.
+A gap between scales costs nothing. Making a cutter, like each `shows_` call, reads all of the camera's pieces. After that, a segment that's wholly in view costs about twice what its ends' floats do, and one that's beyond an edge costs less than they do. Any other edge takes a few microseconds.
+
+**The camera's pieces count for each of those other edges,** and so do those of the frame's center. A camera keeps every piece, so it gains one for about every 64 doublings that it dives, and still has them when it comes back. If an edge's ends have few pieces, its cost grows only in proportion to the camera's. After 20,000 doublings, a line across the view is tested in about 25 microseconds and cut in about 60.
+
+If the ends have many pieces too, an edge's time and memory can grow with the square of the number of pieces. With 1000 pieces on each axis that's up to a second and 70 MB, so limit the size of coordinates that strangers send.
 
 ## What's proved
 These hold for every call that returns. The rules about positions, transforms, frames and shapes are proved in two and three dimensions.
@@ -154,6 +158,7 @@ Most of these are compared with big integers, on generated inputs and at the flo
 - The floats from `local` and `to_float` are the nearest ones, with ties going to the even one, and there are none only if they would overflow. `position` turns a frame's floats back into their exact position.
 - A cut's ends and corners are the nearest floats too, with an error of 0 only if they're exact. They're the same as a point's, and the same whichever way an edge runs. `on_screen` draws them within the tolerance, and cutting doesn't panic.
 - A cut outline winds as the true one does, is none only in the cases above, and comes back corner for corner if it's in view. That's tested on generated outlines, and on every triangle of a grid around the view.
+- For an edge whose ends have few pieces, the work of testing or cutting it grows no faster than the camera's pieces. test/growth.sh counts that work, and test/dive.sh times it after a dive.
 - JSON, bytes and a coordinate's text read back what was written, for exponents up to 2^66 either way, or 2^67 in bytes. Equal values are one key in a Map.
 - Transforms and `position` are refused only in the cases above, and a scale that's out of range is refused.
 - A program that imports the package passes `stet release`, even under `must terminate`. test/importer.sh releases the examples above, and a program that makes every call.

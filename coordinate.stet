@@ -216,8 +216,40 @@ fn Coordinate.nearest_whole(self) -> Coordinate {
 internal fn Coordinate.times(self, other: Coordinate) -> Coordinate {
   claim result.exact() * two_to(0) == @exact() * other.exact()
 
-  Coordinate { pieces: multiplied(@pieces, other.pieces) }
+  // Splitting the shorter one keeps the cost in proportion to the longer.
+  if @pieces.size < other.pieces.size {
+    Coordinate { pieces: multiplied(other.pieces, @pieces) }
+  } else {
+    Coordinate { pieces: multiplied(@pieces, other.pieces) }
+  }
 }
+
+// Returns two products whose difference is a * d - c * b.
+//
+// That's also a * (c + d) - c * (a + b), which is far less work if the sums are short. They are
+// when a camera with many pieces splits a plain edge into a and b, since its pieces cancel. But if
+// one end of the edge shares those pieces, it's the sums that are long, so neither way always wins.
+internal fn cross_products(
+  a: Coordinate,
+  b: Coordinate,
+  c: Coordinate,
+  d: Coordinate,
+) -> (Coordinate, Coordinate) {
+  claim (result.0.exact() - result.1.exact()) * two_to(0)
+    == a.exact() * d.exact() - c.exact() * b.exact()
+
+  // The sums aren't worth trying unless the products would cost well over what they do.
+  pairs = pairs_in(a, d) + pairs_in(c, b)
+  if pairs > 2 * (a.pieces.size + b.pieces.size + c.pieces.size + d.pieces.size) {
+    (first, second) = (a.plus(b), c.plus(d))
+    if pairs_in(a, second) + pairs_in(c, first) < pairs { return (a.times(second), c.times(first)) }
+  }
+
+  (a.times(d), c.times(b))
+}
+
+// The work of multiplying two coordinates.
+fn pairs_in(a: Coordinate, b: Coordinate) -> i128 { i128(a.pieces.size) * b.pieces.size }
 
 // Splits b in halves, since adding each of its rows to one total would take cubic time.
 fn multiplied(a: [Piece], b: [Piece]) -> List<Piece> {

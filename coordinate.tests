@@ -78,6 +78,21 @@ test "a product agrees with big integers" (a: Digits, b: Digits) {
   expect value_of(x.times(y)).mul(exact(1)) == value_of(x).mul(value_of(y))
 }
 
+// Returns two parts that come to the whole, and that have many pieces even if it has few.
+fn parts_of(whole: Digits, part: Digits) -> (Coordinate, Coordinate) {
+  long = built(part).plus(built(part).shifted(-600))
+  (long, built(whole).minus(long))
+}
+
+test "so does a difference of products, whether or not the sums are short" (digits: [Digits; 4]) {
+  ((a, b), (c, d)) = (parts_of(digits[0], digits[1]), parts_of(digits[2], digits[3]))
+  for other in [d, d.negated()] {
+    (left, right) = cross_products(a, b, c, other)
+    expect value_of(left.minus(right)).mul(exact(1))
+      == value_of(a).mul(value_of(other)).sub(value_of(c).mul(value_of(b)))
+  }
+}
+
 test "the largest and smallest coordinates that can be loaded can be multiplied" {
   level = 1 << 61
   x = of_pieces([(-level, 1), (level, Int.min_value())])

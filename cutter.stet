@@ -2,6 +2,7 @@
 // rounded.
 part of frame
 
+import ./coordinate { cross_products }
 import ./outline
 import ./rounding { is_within_quotient, rounded_quotient }
 
@@ -271,9 +272,7 @@ fn Frame.local_between<n, F: Precision>(
       }
     }
 
-    mixed = @offset_of(from, i).times(after).plus(@offset_of(to, i).times(before))
-    prove mixed.exact() * two_to(0) == place.mix(@camera.image(from, i), @camera.image(to, i))
-    rounded = try rounded_quotient<F>(mixed, weight)
+    rounded = try rounded_quotient<F>(@mixed(from, to, before, after, i), weight)
     proof meaning.floats_are_ordered(local.error, rounded.error)
     proof meaning.floats_are_ordered(rounded.error, local.error)
     local.at[i] = rounded.value
@@ -283,14 +282,39 @@ fn Frame.local_between<n, F: Precision>(
   local
 }
 
-// Returns exactly where a position is on one of the frame's axes, however far away that is.
-fn Frame.offset_of<n, F: Precision>(self, position: Position<n>, axis: Int) -> Coordinate {
-  require 0 <= axis < n
-  claim result.exact() == @camera.image(position, axis)
+// Returns where that point is on one of the frame's axes, times before + after.
+fn Frame.mixed<n, F: Precision>(
+  self,
+  from: Position<n>,
+  to: Position<n>,
+  before: Coordinate,
+  after: Coordinate,
+  axis: Int,
+) -> Coordinate {
+  spec place = Ratio { before: before.exact(), after: after.exact() }
 
-  (point, center) = (position.axes[axis], @camera.center.axes[axis])
-  offset = point.minus(center)
-  proof meaning.sum_scales(point.pieces, center.pieces, offset.pieces, 0, @camera.zoom)
+  require 0 <= axis < n
+  claim result.exact() * two_to(0) == place.mix(@camera.image(from, axis), @camera.image(to, axis))
+
+  // The frame's center splits the segment too, so its pieces cancel in the sum of these.
+  (to_center, onward) = (@offset(from, @camera.center, axis), @offset(@camera.center, to, axis))
+  (left, right) = cross_products(before, after, to_center, onward)
+  left.minus(right)
+}
+
+// Returns the exact offset between two positions on one of the frame's axes, however far that is.
+fn Frame.offset<n, F: Precision>(
+  self,
+  from: Position<n>,
+  to: Position<n>,
+  axis: Int,
+) -> Coordinate {
+  require 0 <= axis < n
+  claim result.exact() == @camera.image(to, axis) - @camera.image(from, axis)
+
+  (start, end) = (from.axes[axis], to.axes[axis])
+  offset = end.minus(start)
+  proof meaning.sum_scales(end.pieces, start.pieces, offset.pieces, 0, @camera.zoom)
   offset.shifted(@camera.zoom)
 }
 

@@ -1,7 +1,7 @@
 // Finds the part of a segment that's in bounds. The places where it crosses their edges are
 // fractions, which no coordinate can hold, so they're kept as ratios.
 import ./bounds { Bounds, Side }
-import ./coordinate { Coordinate }
+import ./coordinate { Coordinate, cross_products }
 import ./meaning { Ratio, distance, two_to }
 import ./position { Position }
 
@@ -27,7 +27,10 @@ internal fn Place.is_at_most(self, other: Place) -> Bool {
     (:end, :start) => false
     (:split(before, _), :start) => before.is_zero()
     (:end, :split(_, after)) => after.is_zero()
-    (:split(a, b), :split(c, d)) => a.times(d).compare(c.times(b)) <= 0
+    (:split(a, b), :split(c, d)) => {
+      (left, right) = cross_products(a, b, c, d)
+      left.compare(right) <= 0
+    }
   }
 }
 

@@ -1,5 +1,5 @@
 import ./coordinate { Coordinate }
-import ./frame { Cutter, Frame, NeedsRecentering, View }
+import ./frame { Cutter, Frame, Grid, NeedsRecentering, View }
 import ./model { exact_float, value_of }
 import ./position { Position }
 import ./rounding { Precision }
@@ -136,8 +136,16 @@ test "a view with no radius finds a stroke that goes through its one point" {
 }
 
 fn check_cut_segment<n, F: Precision + Float>(scene: Scene, stroke: Stroke) {
-  (view, frame) = (scene.view<n>(), scene.frame<n, F>())
-  (from, to) = stroke.ends(view)
+  (from, to) = stroke.ends(scene.view<n>())
+  check_cut(scene.frame<n, F>(), scene.view<n>(), from, to)
+}
+
+fn check_cut<n, F: Precision + Float>(
+  frame: Frame<n, F>,
+  view: View<n>,
+  from: Position<n>,
+  to: Position<n>,
+) {
   cut = frame.cutter(view).cut_segment(from, to)
   expect (cut is not none) == view.shows_segment(from, to)
   (first, last) = cut else return
@@ -161,6 +169,25 @@ test "a cut segment's ends are the floats nearest to the model's" (scene: Scene,
 test "so are they in three dimensions, or in four" (scene: Scene, stroke: Stroke) {
   check_cut_segment<3, F64>(scene, stroke)
   check_cut_segment<4, F32>(scene, stroke)
+}
+
+// The marks above share the camera's pieces, and these ends don't.
+fn check_after_a_dive<n, F: Precision + Float>(scene: Scene, stroke: Stroke, grid: Grid?) {
+  (from, to) = stroke.ends(view_on(Position<n>.origin(), scene.zoom))
+  var view = scene.view<n>()
+  left_over = view.camera.center.plus(view.camera.center.scaled(-600))
+  view.camera.center = left_over.scaled(-400 - scene.zoom)
+  expect view.shows_segment(from, to) == (stops_in_view(view, from, to).size > 0)
+  check_cut(Frame<n, F>.new(view, 0.01, grid), view, from, to)
+}
+
+test "so are they when only the camera has many pieces" (
+  scene: Scene,
+  stroke: Stroke,
+  grid: Grid?,
+) {
+  check_after_a_dive<2, F32>(scene, stroke, grid)
+  check_after_a_dive<3, F64>(scene, stroke, grid)
 }
 
 test "a stroke is cut to a view that's far smaller than its ends' floats could resolve" {
