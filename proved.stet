@@ -103,6 +103,15 @@ pub proof fn floats_can_be_reused<n, F: Precision>(
   claim identical(a.local(point), b.local(point))
 }
 
+// Where a frame is recentered depends on the view, and not on where the frame has been.
+pub fn arrive_by_any_route<n, F: Precision>(edit frame: Frame<n, F>, view: View<n>) -> Bool {
+  claim if succeeds { result }
+
+  fresh = Frame<n, F>.new(view, frame.tolerance, frame.grid)
+  frame.recenter(view)
+  frame.camera == fresh.camera
+}
+
 // A grid makes no difference to which views are refused.
 pub fn center_with_and_without<n, F: Precision>(
   view: View<n>,
@@ -389,6 +398,7 @@ fn use_frame_rules<n, F: Precision + Float>(view: View<n>, point: Position<n>) {
   frame.recenter(view)
   _ = center_with_and_without<n, F>(view, 1.0, 12)
   _ = recenter_on_any_grid(edit frame, view)
+  _ = arrive_by_any_route(edit frame, view)
   _ = center_on_a_fine_grid<n, F>(view, 1.0, 12)
 
   // Without this step the rule has no sizes to be proved for.

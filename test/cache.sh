@@ -59,3 +59,60 @@ diff - keys <<'END'
  (20480, 0) 0
  (4096, -8192) 0
 END
+
+# Drag from home through two random places and back, 100 times, with 200 steps in each leg.
+awk '
+  function drag(to_x, to_y,  i) {
+    for (i = 1; i <= 200; i++) printf "%d %d 0\n", x + (to_x - x) * i / 200, y + (to_y - y) * i / 200
+    x = to_x
+    y = to_y
+  }
+
+  function anywhere() { return int(rand() * 400001) - 200000 }
+
+  BEGIN {
+    srand(1)
+    x = 5000
+    y = -7000
+    for (trip = 0; trip < 100; trip++) {
+      drag(anywhere(), anywhere())
+      drag(anywhere(), anywhere())
+      drag(5000, -7000)
+    }
+  }
+' > drags
+
+# Wander among a few hundred views, in short steps and with zooms in and out.
+awk '
+  function step(at, limit) {
+    at += int(rand() * 3) - 1
+    return at > limit ? limit : at < -limit ? -limit : at
+  }
+
+  BEGIN {
+    srand(1)
+    for (i = 0; i < 20000; i++) {
+      x = step(x, 3)
+      y = step(y, 3)
+      zoom = step(zoom, 4)
+      print 17000 * x, 11000 * y, zoom
+    }
+  }
+' > wanderings
+
+# A view has one key, whatever route led there.
+status=0
+for route in drags wanderings; do
+  ./example < $route > got
+  test "$(wc -l < got)" -eq "$(wc -l < $route)"
+  views=$(cut -d';' -f1,2 got | sort -u | cut -d';' -f1 | uniq -d | wc -l)
+  test "$views" -eq 0 || { echo "$route: views with more than one key: $views"; status=1; }
+done
+
+./example < drags > got
+keys=$(grep '^5000 -7000 0;' got | cut -d';' -f2 | sort -u)
+buffers=$(tail -n 1 got | cut -d';' -f3)
+echo "drags: keys at home: $(echo "$keys" | wc -l), buffers:$buffers"
+test "$status" -eq 0
+test "$keys" = ' (0, 0) 0'
+test "$buffers" -le 49
