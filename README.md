@@ -58,7 +58,7 @@ A **view** is a camera and a radius: the square or cube that reaches that far fr
 A call fails with `NotFinite` for an infinity or a NaN, `OutOfRange` for a scale whose exponent doesn't fit in an Int, `TooCoarse` if even a centered frame can't meet the tolerance, or `NeedsRecentering` if a frame that's asking is used for a cutter. Adding, subtracting and taking a midpoint have no failure. A radius below 0, a tolerance that isn't above 0, either that isn't finite, or a grid that isn't from 0 to 60 is the caller's bug, and panics.
 
 ## Caching floats with a grid
-A frame that's made with `grid: g` takes the view's zoom, and is centered on the nearest point of a grid through the world's origin, whose points are 2^g apart on the screen. A tie goes to the higher one. It keeps the grid through every `recenter`, and the view's own camera doesn't move. So coming back to about the same place gives the same `frame.camera`, and since a point's floats depend on nothing else, that can be a cache's key:
+A frame that's made with `grid: g` takes the view's zoom, and is centered on the nearest point of a grid through the world's origin, whose points are 2^g apart on the screen. A tie goes to the higher one. It keeps the grid through every `recenter`, and the view's own camera doesn't move. So if you recenter for every view, all the views with the same zoom and the same nearest grid point get the same `frame.camera`, whatever route led to them. A point's floats depend on nothing else, so that can be a cache's key:
 
 ```stet
 import me/everyscale { Frame, Position, Transform, View }
@@ -66,28 +66,30 @@ import me/everyscale { Frame, Position, Transform, View }
 fn main() {
   points = [Position.from_ints([5100, -7050])]
   var view = View { camera: Transform<2>.identity(), radius: 1000.0 }
-  var frame = Frame<2, F32>.new(view, tolerance: 0.01, grid: 12)  // The spacing is 4096 pixels.
+  var frame = Frame<2, F32>.new(view, tolerance: 0.01, grid: 16)  // The spacing is 65,536 pixels.
   var buffers = Map<Transform<2>, List<[F32; 2]>>()
   var pixels = List<[F32; 2]>()
 
-  // Go far away, and come back to nearly the same place, twice.
-  for center in [[100_000, 0], [5000, -7000], [100_001, 0], [4500, -7900]] {
+  // Come to (5000, -7000) twice, by different routes.
+  for center in [[100_000, 0], [5000, -7000], [100_000, 0], [20_000, 0], [5000, -7000]] {
     view.camera.center = Position.from_ints(center)
-    if frame.needs_recentering(view) { frame.recenter(view) }
+    frame.recenter(view)  // Don't wait for it to ask, or the key will depend on the route.
     buffer = buffers.get_or_insert_by(frame.camera, () => {
       points.filter_map(point => frame.local(point)?.at)
     })
 
-    placement = frame.placement(view) else panic("the frame was just checked")
+    placement = frame.placement(view) else panic("the frame was just recentered")
     pixels = buffer.map(at => placement.on_screen(at))
   }
 
-  Console.print("{buffers.size} buffers, on {frame.camera.center}")  // 2 buffers, on (4096, -8192)
-  Console.print("{pixels}")  // [[600, 850]]
+  Console.print("{buffers.size} buffers, on {frame.camera.center}")  // 2 buffers, on (0, 0)
+  Console.print("{pixels}")  // [[100, -50]]
 }
 ```
 
-- **Choose g so that the radius plus 2^(g - 1) is under 2^22 tolerances,** or 2^51 with F64s. For the frame above, that's up to 16. A larger g gives more hits, but leaves less room to pan or zoom in before the frame asks.
+- **Choose the largest g for which the radius plus 2^(g - 1) is under 2^22 tolerances,** or 2^51 with F64s. For the frame above, that's 16. The larger g is, the more views share a buffer.
+- **The key depends on the route if you only recenter when the frame asks.** Until it asks, a frame keeps the center and zoom of an earlier view, even when another grid point is nearer. So coming back another way can give another key.
+- **Recentering for every view costs a buffer for each zoom that you visit,** since the zoom is part of the key. Zooming out by 2^1 twenty times makes 20 new buffers, where a frame that waits to ask would keep the one that it had. Zooming in makes 20 too, where that frame would typically make one every few doublings. If that's too many, wait for the frame to ask during a zoom, and recenter for every view once it's over. Recentering itself takes under a microsecond, plus a few passes over the camera's pieces.
 - A grid that's too coarse still draws correctly, and no view is refused because of it. Where the floats can't cover the view from the nearest grid point, the frame is centered on the camera instead, so the cache will usually miss.
 - Cache only points' floats, and keep F32s and F64s apart. A placement or a cut shape belongs to one view, and so does a buffer that leaves out what the view hides.
 - The cache is yours, so drop a buffer when its points change, and limit how many you keep.
@@ -126,6 +128,7 @@ These hold for every call that returns. The rules about positions, transforms, f
 - `placement` is none, and `cutter` is refused, exactly when the frame asks to be recentered.
 - A frame that has just been made or recentered has the view's zoom, and the caller's tolerance and grid. A recentering that's refused changes nothing.
 - Without a grid, its center is the camera's. With one, it's exactly the nearest grid point, and a tie goes to the higher one. But if the frame would ask to be recentered on that point, it takes the camera's center.
+- A recentered frame has the center and zoom that a new one would, wherever it has been before.
 - A grid makes no difference to which views are refused.
 - Unless the floats are near overflow or underflow (NOTES.md gives those limits):
   - A frame doesn't ask while the whole view is less than 2^22 tolerances from its center, or 2^51 with F64s.
@@ -159,6 +162,7 @@ Most of these are compared with big integers, on generated inputs and at the flo
 - A cut's ends and corners are the nearest floats too, with an error of 0 only if they're exact. They're the same as a point's, and the same whichever way an edge runs. `on_screen` draws them within the tolerance, and cutting doesn't panic.
 - A cut outline winds as the true one does, is none only in the cases above, and comes back corner for corner if it's in view. That's tested on generated outlines, and on every triangle of a grid around the view.
 - For an edge whose ends have few pieces, the work of testing or cutting it grows no faster than the camera's pieces. test/growth.sh counts that work, and test/dive.sh times it after a dive.
+- The cache example gives a view one key, through drags and zooms. test/cache.sh runs it on other routes.
 - JSON, bytes and a coordinate's text read back what was written, for exponents up to 2^66 either way, or 2^67 in bytes. Equal values are one key in a Map.
 - Transforms and `position` are refused only in the cases above, and a scale that's out of range is refused.
 - A program that imports the package passes `stet release`, even under `must terminate`. test/importer.sh releases the examples above, and a program that makes every call.

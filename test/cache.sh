@@ -60,6 +60,12 @@ diff - keys <<'END'
  (4096, -8192) 0
 END
 
+# Zooming out takes a buffer for each zoom, and only one if the frame waits to ask.
+build waiting -e 's/^    frame.recenter(view).*/    if frame.needs_recentering(view) { frame.recenter(view) }/'
+seq 0 -1 -20 | sed 's/^/5000 -7000 /' > route
+test "$(./example < route | tail -n 1 | cut -d';' -f3)" -eq 21
+test "$(./waiting < route | tail -n 1 | cut -d';' -f3)" -eq 1
+
 # Drag from home through two random places and back, 100 times, with 200 steps in each leg.
 awk '
   function drag(to_x, to_y,  i) {
