@@ -108,7 +108,12 @@ A gap between scales costs nothing. Making a cutter, like each `shows_` call, re
 
 **The camera's pieces count for each of those other edges,** and so do those of the frame's center. A camera keeps every piece, so it gains one for about every 64 doublings that it dives, and still has them when it comes back. If an edge's ends have few pieces, its cost grows only in proportion to the camera's. After 20,000 doublings, a line across the view is tested in about 25 microseconds and cut in about 60.
 
-If the ends have many pieces too, an edge's time and memory can grow with the square of the number of pieces. With 1000 pieces on each axis that's up to a second and 70 MB, so limit the size of coordinates that strangers send.
+If the ends have many pieces too, an edge's time and memory can grow with the square of the number of pieces. So limit the size of coordinates that strangers send.
+
+| Pieces on each axis of an end | Of the camera | Allow for |
+|-|-|-|
+| 1000 | 0 | 1 s and 70 MB |
+| 1000 | 1000 | 1 s and 70 MB |
 
 ## What's proved
 These hold for every call that returns. The rules about positions, transforms, frames and shapes are proved in two and three dimensions.
