@@ -51,7 +51,7 @@ demo/main.stet keeps a vertex buffer through a long dive and then dives on a str
 | `Frame<n, F>`, where F is F32 or F64 | `new(view, tolerance)`, `new(view, tolerance, grid)` | `needs_recentering`, `recenter`, `local`, `placement`, `position`, `cutter` |
 | `Cutter<n, F>` | `frame.cutter(view)` | `cut_segment`, `cut_box`, and in two dimensions the function `cut_outline(cutter, corners)` |
 
-The first three have `==`, can be a Map's keys, and can be saved as JSON or bytes. If you take them from strangers, refuse a position for which `scaled(0)` fails. It's beyond any zoom's reach, and a sum with it might not be read back.
+The first three have `==`, can be a Map's keys, and can be saved as JSON or bytes. If you take them from strangers, refuse a position for which `scaled(0)` fails. It's beyond any zoom's reach, and a sum with it might not be read back. Refuse one that has too many pieces as well, as [Limiting what strangers send](#limiting-what-strangers-send) shows.
 
 A **view** is a camera and a radius: the square or cube that reaches that far from the middle of the screen. The radius and the tolerance are in the screen's units. `local` gives a position's nearest floats and an `error` bound, both in the screen units of `frame.camera`, which has the center and zoom that the frame took when it was last centered. Those floats can be kept until the next `recenter`. `placement` gives the `center` and `scale` that draw them in the current view, as `(at - center) * scale`, or none if the frame needs recentering.
 
@@ -108,12 +108,43 @@ A gap between scales costs nothing. Making a cutter, like each `shows_` call, re
 
 **The camera's pieces count for each of those other edges,** and so do those of the frame's center. A camera keeps every piece, so it gains one for about every 64 doublings that it dives, and still has them when it comes back. If an edge's ends have few pieces, its cost grows only in proportion to the camera's. After 20,000 doublings, a line across the view is tested in about 25 microseconds and cut in about 60.
 
-If the ends have many pieces too, an edge's time and memory can grow with the square of the number of pieces. So limit the size of coordinates that strangers send.
+## Limiting what strangers send
+If an edge's ends have many pieces, its time and memory grow with the ends' pieces times those of the ends and the camera together. So they grow with the square of the ends' pieces, and a camera with as many makes an edge cost about four times as much. It's worst when the pieces are on scattered levels, which a stranger can arrange. This is for one such edge in two dimensions, in a built program:
 
-| Pieces on each axis of an end | Of the camera | Allow for |
-|-|-|-|
-| 1000 | 0 | 1 s and 70 MB |
-| 1000 | 1000 | 1 s and 70 MB |
+| Pieces on each axis of an end | Of the camera | Measured at zoom 2^0 | At the costliest zoom | Allow for |
+|-|-|-|-|-|
+| 100 | 0 | 0.01 s and 3 MB | 0.01 s and 4 MB | 0.1 s and 20 MB |
+| 100 | 100 | 0.05 s and 8 MB | 0.06 s and 11 MB | 0.25 s and 30 MB |
+| 100 | 1000 | 0.3 s and 58 MB | 0.4 s and 77 MB | 1.5 s and 120 MB |
+| 1000 | 0 | 1.8 s and 206 MB | 2.2 s and 296 MB | 8 s and 450 MB |
+| 1000 | 1000 | 7.5 s and 573 MB | 9 s and 843 MB | 30 s and 1200 MB |
+
+The last column leaves room for a slower machine. Three dimensions take about 1.6 times as long, and JavaScript takes far longer. You pay that for each edge in each view, so limit the number of edges too. Check a position as soon as you've read it:
+
+```stet
+import me/everyscale { Coordinate, Position }
+
+const max_pieces = 100
+
+fn is_acceptable(position: Position<2>) -> Bool {
+  if position.axes.any(axis => axis.pieces.size > max_pieces) { return false }
+  _ = position.scaled(0) catch _ { return false }  // It's beyond any zoom's reach.
+  true
+}
+
+fn main() {
+  Console.print("{is_acceptable(sent(100))}")  // true
+  Console.print("{is_acceptable(sent(101))}")  // false
+}
+
+// Stands in for a stranger's position, with this many pieces on one axis.
+fn sent(pieces: Int) -> Position<2> {
+  text = List.filled_by(pieces, i => "2^{-1000 * i}").join(" + ")
+  Position { axes: [Coordinate.zero(), Coordinate.parse(text) else panic("the text is a sum")] }
+}
+```
+
+Check the center of a stranger's camera in the same way. A sum can have the pieces of both its terms, so if strangers send offsets, pans or zooms, check the position or the camera that results.
 
 ## What's proved
 These hold for every call that returns. The rules about positions, transforms, frames and shapes are proved in two and three dimensions.
@@ -167,6 +198,7 @@ Most of these are compared with big integers, on generated inputs and at the flo
 - A cut's ends and corners are the nearest floats too, with an error of 0 only if they're exact. They're the same as a point's, and the same whichever way an edge runs. `on_screen` draws them within the tolerance, and cutting doesn't panic.
 - A cut outline winds as the true one does, is none only in the cases above, and comes back corner for corner if it's in view. That's tested on generated outlines, and on every triangle of a grid around the view.
 - For an edge whose ends have few pieces, the work of testing or cutting it grows no faster than the camera's pieces. test/growth.sh counts that work, and test/dive.sh times it after a dive.
+- An edge with scattered pieces costs no more than the table above says to allow for. test/scattered.sh runs each row.
 - The cache example gives a view one key, through drags and zooms. test/cache.sh runs it on other routes.
 - JSON, bytes and a coordinate's text read back what was written, for exponents up to 2^66 either way, or 2^67 in bytes. Equal values are one key in a Map.
 - Transforms and `position` are refused only in the cases above, and a scale that's out of range is refused.
