@@ -58,7 +58,7 @@ A **view** is a camera and a radius: the square or cube that reaches that far fr
 A call fails with `NotFinite` for an infinity or a NaN, `OutOfRange` for a scale whose exponent doesn't fit in an Int, `TooCoarse` if even a centered frame can't meet the tolerance, or `NeedsRecentering` if a frame that's asking is used for a cutter. Adding, subtracting and taking a midpoint have no failure. A radius below 0, a tolerance that isn't above 0, either that isn't finite, or a grid that isn't from 0 to 60 is the caller's bug, and panics.
 
 ## Caching floats with a grid
-A frame that's made with `grid: g` takes the view's zoom, and is centered on the nearest point of a grid through the world's origin, whose points are 2^g apart on the screen. A tie goes to the higher one. It keeps the grid through every `recenter`, and the view's own camera doesn't move. So if you recenter for every view, all the views with the same zoom and the same nearest grid point get the same `frame.camera`, whatever route led to them. A point's floats depend on nothing else, so that can be a cache's key:
+A frame that's made with `grid: g` takes the view's zoom, and is centered on the nearest point of a grid through the world's origin, whose points are 2^g apart on the screen. A tie goes to the higher one. It keeps the grid through every `recenter`, and the view's own camera doesn't move. So if you choose g as below and recenter for every view, all the views with the same zoom and the same nearest grid point get the same `frame.camera`, whatever route led to them. A point's floats depend on nothing else, so that can be a cache's key:
 
 ```stet
 import me/everyscale { Frame, Position, Transform, View }
@@ -87,7 +87,7 @@ fn main() {
 }
 ```
 
-- **Choose the largest g for which the radius plus 2^(g - 1) is under 2^22 tolerances,** or 2^51 with F64s. For the frame above, that's 16. The larger g is, the more views share a buffer.
+- **Choose the largest g for which the radius plus 2^(g - 1) is under 2^22 tolerances,** or 2^51 with F64s, and no more than 60. For the frame above, that's 16. The larger g is, the more views share a buffer.
 - **The key depends on the route if you only recenter when the frame asks.** Until it asks, a frame keeps the center and zoom of an earlier view, even when another grid point is nearer. So coming back another way can give another key.
 - **Recentering for every view costs a buffer for each zoom that you visit,** since the zoom is part of the key. Zooming out by 2^1 twenty times makes 20 new buffers, where a frame that waits to ask would keep the one that it had. Zooming in makes 20 too, where that frame would typically make one every few doublings. If that's too many, wait for the frame to ask during a zoom, and recenter for every view once it's over. Recentering itself takes under a microsecond, plus a few passes over the camera's pieces.
 - A grid that's too coarse still draws correctly, and no view is refused because of it. Where the floats can't cover the view from the nearest grid point, the frame is centered on the camera instead, so the cache will usually miss.
