@@ -282,6 +282,8 @@ pub proof fn nearest_scales(whole: [Piece], value: [Piece], power: Int) {
 
   total_multiplies(whole, power)
   is_multiple(total(whole, power), total(whole, 0) / two_to(0), two_to(power))
+
+  // The gap is within half a step either way, and scaling keeps both of those comparisons.
   two_to_is_scaled(0, power)
   sign_is_kept(two_to(power) + 2 * scaled_gap, two_to(0) + 2 * gap, power)
   sign_is_kept(two_to(power) - 2 * scaled_gap, two_to(0) - 2 * gap, power)

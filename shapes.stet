@@ -47,6 +47,8 @@ pub fn View.shows_segment<n>(self, from: Position<n>, to: Position<n>) -> Bool {
   bounds = @bounds()
   found = span_in(bounds, from, to)
   proof segment_zooms(self, bounds, from, to)
+
+  // The place where the segment enters the view is the one that the claim asks for.
   prove if found is some(span) { @shows_along(from, to, span.enter.ratio()) }
   found is not none
 }
