@@ -150,6 +150,17 @@ test "the extreme floats come back" {
   expect Coordinate.from_float(x).to_float() == x
 }
 
+fn float_of(text: Str) -> F64? {
+  (Coordinate.parse(text) else panic("the text is a sum")).to_float()
+}
+
+test "the finest piece decides whether a coordinate overflows an F64, or rounds to 0" {
+  expect float_of("2^1024 - 2^970") is none
+  expect float_of("2^1024 - 2^970 - 2^-500") == F64.max_value()
+  expect float_of("2^-1075") == 0.0
+  expect float_of("2^-1075 + 2^-5000") == 5e-324
+}
+
 test "infinities and NaN are refused" {
   expect Coordinate.from_float(each(F64.infinity(), -F64.infinity(), F64.nan())) fails NotFinite {}
 }

@@ -1,5 +1,6 @@
 import big { Integer }
 import ./model { Digits, NearPower, built_point, exact_float, on_axes, times_power, value_of }
+import ./scenes { view_on }
 
 // How far a float is from where a camera puts a point on one axis, in big integers.
 fn miss<n>(x: F64, camera: Transform<n>, point: Position<n>, axis: Int) -> Integer {
@@ -323,6 +324,14 @@ test "neighbors get their own floats at the ends of the range" {
 
 test "a position beyond the floats' range has none" {
   expect Frame<2, F32>.new(home, 0.01).local(Position.from_ints([0, 1]).scaled(128)) is none
+}
+
+test "a frame can have the lowest zoom, but its floats only have positions from the next one up" {
+  widest = Frame<2, F32>.new(view_on(Position<2>.origin(), Int.min_value()), 0.01)
+  expect widest.position([1, 0]) fails OutOfRange {}
+
+  next = Frame<2, F32>.new(view_on(Position<2>.origin(), Int.min_value() + 1), 0.01)
+  expect next.position([1, 0]) == scenes.point(["2^9223372036854775807", "0"])
 }
 
 test "floats that aren't finite stand for no position" {

@@ -3,8 +3,8 @@ import ./frame { Cutter, Frame, Local, View, cut_outline }
 import ./model { exact, exact_float, value_of }
 import ./rounding { Precision }
 import ./scenes {
-  Fraction, Mark, Scene, Stretch, exactly, expect_drawn_at, image_along, image_of, is_on_screen,
-  marked, plain_view, point, stops_in_view, stretched, view_on,
+  Fraction, Mark, Scene, Stretch, crumbs, exactly, expect_drawn_at, image_along, image_of,
+  is_on_screen, marked, plain_view, point, stops_in_view, stretched, view_on,
 }
 
 // A point on the screen. Its two fractions have the same denominator.
@@ -204,4 +204,28 @@ test "outlines that share an edge are cut at the same floats as that segment" {
     locals = cut_outline(frame.cutter(view), corners) else panic("the edge is in view")
     expect locals.has(first) and locals.has(last)
   }
+}
+
+fn cut_in(view: View<2>, corners: [Position<2>]) -> List<Local<2, F32>>? {
+  cut_outline(Frame<2, F32>.new(view, 0.01).cutter(view), corners)
+}
+
+test "the finest of a camera's many pieces decides whether an outline touches the view" {
+  triangle = whole([[-9000, 11000], [11000, -9000], [11000, 11000]])
+  center = point([crumbs, "0"]).minus(point(["0", crumbs]))
+  touching = view_on(center, 0)
+  locals = cut_in(touching, triangle) else panic("the triangle touches the view")
+  expect locals.has(exactly(1000, 1000))
+
+  spots = locals.map(local => spot_of(home, home_frame.position(local.at)))
+  for probe in probes(touching) { expect winding(spots, probe) == 0 }
+  expect cut_in(view_on(center.minus(point(["0", "2^-20000"])), 0), triangle) is none
+}
+
+test "a view with no radius cuts an outline to its one point, if the outline covers that" {
+  triangle = whole([[0, 0], [900, 0], [0, 900]])
+  inside = View { ..view_on(point(["3", "1"]), 0), radius: 0.0 }
+  locals = cut_in(inside, triangle) else panic("the triangle covers the view")
+  expect locals.size >= 3 and locals.all(local => local == exactly(0, 0))
+  expect cut_in(View { ..view_on(point(["3", "-2^-500"]), 0), radius: 0.0 }, triangle) is none
 }

@@ -44,3 +44,8 @@ test "a position is printed, saved and read back" {
   expect json.decode<Position<2>>(json.encode(p)) == p
   expect bytes.try_decode<Position<2>>(bytes.encode(p)) == p
 }
+
+test "a position's JSON is refused unless it has one coordinate for each axis" {
+  expect json.try_decode<Position<2>>(`{"axes":["1","2"]}`) == Position.from_ints([1, 2])
+  expect json.try_decode<Position<2>>(each(`{"axes":["1"]}`, `{"axes":["1","2","3"]}`)) is none
+}

@@ -20,6 +20,9 @@ pub fn point<n>(axes: [Str; n]) -> Position<n> {
   position
 }
 
+// This is 2^-64 + 2^-128 + ... + 2^-19200, such as a deep dive leaves in a camera.
+pub const crumbs = List.filled_by(300, i => "2^{-64 * (i + 1)}").join(" + ")
+
 pub fn view_on<n>(center: Position<n>, zoom: Int) -> View<n> {
   View { camera: Transform { center, zoom }, radius: 1000.0 }
 }

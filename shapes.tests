@@ -1,11 +1,11 @@
 import ./coordinate { Coordinate }
-import ./frame { Cutter, Frame, Grid, NeedsRecentering, View }
+import ./frame { Cutter, Frame, Grid, Local, NeedsRecentering, View }
 import ./model { exact_float, value_of }
 import ./position { Position }
 import ./rounding { Precision }
 import ./scenes {
-  Mark, Scene, Stroke, stops_in_view, exactly, expect_drawn_at, image_of, marked, plain_view, point,
-  view_on,
+  Mark, Scene, Stroke, crumbs, stops_in_view, exactly, expect_drawn_at, image_of, marked,
+  plain_view, point, view_on,
 }
 
 fn check_point<n>(view: View<n>, marks: [Mark]) {
@@ -252,6 +252,20 @@ test "a segment is cut in three dimensions" {
   expect last.at == [500.0, 1000.0, -246.5] and last.error == 0.0
 }
 
+test "a cut end's error is that of its worst axis, whichever that is" {
+  (third, far_third) = (F32(1) / 3, F32(1000) / 3)
+  (to, at) = each(
+    ([3000, 1, 1000], [F32(1000), third, far_third]),
+    ([3000, 1000, 1], [F32(1000), far_third, third]),
+    ([1000, 3000, 1], [far_third, F32(1000), third]),
+  )
+
+  view = plain_view<3>()
+  frame = Frame<3, F32>.new(view, 0.01)
+  cut = frame.cutter(view).cut_segment(Position.origin(), Position.from_ints(to))
+  expect cut?.1 == Local { at, error: 1.0.ldexp(-16) }
+}
+
 test "a segment is cut to the view in the frame's floats, until the frame needs recentering" {
   var frame = home_frame
   (from, to) = (point(["-2^90", "8"]), point(["2^90", "8"]))
@@ -266,9 +280,6 @@ test "a segment is cut to the view in the frame's floats, until the frame needs 
   frame.recenter(far)
   expect frame.cutter(far).cut_segment(from, to) == (exactly(-1000, 16), exactly(1000, 16))
 }
-
-// This is 2^-64 + 2^-128 + ... + 2^-19200, such as a deep dive leaves in a camera.
-const crumbs = List.filled_by(300, i => "2^{-64 * (i + 1)}").join(" + ")
 
 test "a plain segment is cut exactly by a camera with many pieces" {
   view = view_on(point([crumbs, crumbs]), 0)
@@ -290,4 +301,16 @@ test "the finest of a camera's many pieces decides whether a segment touches the
   missing = view_on(center.minus(point(["0", "2^-20000"])), 0)
   expect not missing.shows_segment(from, to)
   expect Frame<2, F32>.new(missing, 0.01).cutter(missing).cut_segment(from, to) is none
+}
+
+test "a camera's many pieces decide whether a box is in view, and count in its corners' errors" {
+  (a, b) = (point(["1000", "-5000"]), point(["5000", "5000"]))
+  showing = view_on(point([crumbs, "0"]), 0)
+  expect showing.shows_box(a, b)
+  expect Frame<2, F32>.new(showing, 0.01).cutter(showing).cut_box(a, b)
+    == (Local { ..exactly(1000, -1000), error: 1.0.ldexp(-15) }, exactly(1000, 1000))
+
+  missing = view_on(showing.camera.center.negated(), 0)
+  expect not missing.shows_box(a, b)
+  expect Frame<2, F32>.new(missing, 0.01).cutter(missing).cut_box(a, b) is none
 }

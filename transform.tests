@@ -1,5 +1,6 @@
 import big { Integer }
 import ./model { Digits, NearPower, built_point, times_power, value_of }
+import ./scenes
 
 type Move = pan([Digits; 2]) | zoom(NearPower, [Digits; 2])
 type Moves = List<Move> where it.size <= 6
@@ -87,6 +88,13 @@ test "the lowest zoom is refused only where its opposite is needed" {
 
   point = Position.from_ints([1, -3])
   expect widest.apply(point) == point.scaled(Int.min_value())
+}
+
+test "a camera's JSON has its center's text and its zoom" {
+  camera = Transform { center: scenes.point(["3*2^500 + 2^-2", "-7"]), zoom: -5 }
+  saved = `{"center":{"axes":["3*2^500 + 2^-2","-7"]},"zoom":-5}`
+  expect json.encode(camera) == saved
+  expect json.decode<Transform<2>>(saved) == camera
 }
 
 test "a camera is saved and read back" (moves: Moves) {
