@@ -317,152 +317,3 @@ fn Frame.offset<n, F: Precision>(
   proof meaning.sum_scales(end.pieces, start.pieces, offset.pieces, 0, @camera.zoom)
   offset.shifted(@camera.zoom)
 }
-
-// A box's cut corner compares with its true ones on the screen as it does in the world.
-proof fn corner_zooms<n>(
-  view: View<n>,
-  bounds: Bounds<n>,
-  corner: Position<n>,
-  a: Position<n>,
-  b: Position<n>,
-) {
-  spec radius = decoded_f64(view.radius).exact()
-
-  require view.has_bounds(bounds)
-
-  claim every i in 0..n {
-    image = view.camera.image(corner, i)
-    sign(image + radius) == sign(corner.exact(i) - bounds.low.exact(i))
-      and sign(image - radius) == sign(corner.exact(i) - bounds.high.exact(i))
-      and sign(image - view.camera.image(a, i)) == sign(corner.exact(i) - a.exact(i))
-      and sign(image - view.camera.image(b, i)) == sign(corner.exact(i) - b.exact(i))
-  } by {
-    image = view.camera.image(corner, i)
-    point_zooms(view, bounds, corner)
-    meaning.gap_is_scaled(corner.axes[i].pieces, a.axes[i].pieces, 0, view.camera.zoom)
-    meaning.gap_is_scaled(corner.axes[i].pieces, b.axes[i].pieces, 0, view.camera.zoom)
-    meaning.sign_is_kept(
-      image - view.camera.image(a, i),
-      corner.exact(i) - a.exact(i),
-      view.camera.zoom,
-    )
-    meaning.sign_is_kept(
-      image - view.camera.image(b, i),
-      corner.exact(i) - b.exact(i),
-      view.camera.zoom,
-    )
-  }
-}
-
-// In the frame, a place along a segment compares with a number as it does on the view's screen.
-proof fn axis_zooms<n, F: Precision>(
-  frame: Frame<n, F>,
-  view: View<n>,
-  from: Position<n>,
-  to: Position<n>,
-  place: Ratio,
-  axis: Int,
-  number: Int,
-  zoomed: Int,
-) {
-  spec zoomed_by = view.camera.zoom - frame.camera.zoom
-  spec center = view.camera.image(frame.camera.center, axis)
-  spec in_frame = (frame.camera.image(from, axis), frame.camera.image(to, axis))
-  spec on_screen = (view.camera.image(from, axis), view.camera.image(to, axis))
-
-  require 0 <= axis < n, is_scaled(zoomed, number, zoomed_by)
-
-  claim sign(place.mix(in_frame.0, in_frame.1) - number * place.weight())
-    == sign(place.mix(on_screen.0, on_screen.1) - (zoomed + center) * place.weight())
-
-  origin = frame.camera.center.axes[axis].pieces
-  meaning.gap_is_scaled(from.axes[axis].pieces, origin, frame.camera.zoom, zoomed_by)
-  meaning.gap_is_scaled(to.axes[axis].pieces, origin, frame.camera.zoom, zoomed_by)
-  meaning.mix_scales(
-    place,
-    (in_frame.0, in_frame.1, number),
-    (on_screen.0 - center, on_screen.1 - center, zoomed),
-    zoomed_by,
-  )
-}
-
-// A place that's in view is within the frame's reach.
-proof fn place_is_near<n, F: Precision>(
-  frame: Frame<n, F>,
-  view: View<n>,
-  from: Position<n>,
-  to: Position<n>,
-  place: Ratio,
-  reach: Int,
-) {
-  spec zoomed_by = view.camera.zoom - frame.camera.zoom
-
-  require is_in_range<F>(reach - zoomed_by), view.is_around(frame.camera.center, two_to(reach))
-  require view.shows_along(from, to, place)
-
-  claim frame.is_near_along(from, to, place, reach - zoomed_by)
-
-  meaning.two_to_is_scaled(reach - zoomed_by, zoomed_by)
-  prove every i in 0..n {
-    distance(place.mix(frame.camera.image(from, i), frame.camera.image(to, i)), 0)
-      < two_to(reach - zoomed_by) * place.weight()
-  } by {
-    axis_zooms(frame, view, from, to, place, i, two_to(reach - zoomed_by), two_to(reach))
-    axis_zooms(frame, view, from, to, place, i, -two_to(reach - zoomed_by), -two_to(reach))
-  }
-}
-
-// Floats that are close and fine in the frame are close and fine on the screen.
-proof fn floats_stand_at<n, F: Precision>(
-  cutter: Cutter<n, F>,
-  local: Local<n, F>,
-  from: Position<n>,
-  to: Position<n>,
-  place: Ratio,
-  reach: Int,
-) {
-  spec zoomed_by = cutter.view.camera.zoom - cutter.frame.camera.zoom
-  spec error = decoded_f64(local.error)
-  spec spacing = reach - F.significand_bits
-
-  require is_in_range<F>(reach - zoomed_by), cutter.view.shows_along(from, to, place)
-  require two_to(spacing + 1) <= decoded_f64(cutter.frame.tolerance).exact()
-  require every i in 0..n {
-    cutter.frame.is_close(local, from, to, place, i)
-      and is_fine_for(reach - zoomed_by, local.at[i], local.error)
-  }
-
-  claim cutter.stands_at(local, from, to, place)
-
-  prove every i in 0..n {
-    mixed = place.mix(cutter.view.camera.image(from, i), cutter.view.camera.image(to, i))
-    cutter.stands_for(local, i, mixed, place.weight())
-  } by {
-    at = F.decoded(local.at[i])
-    (pixel, slack) = (at.exact_scaled(zoomed_by), error.exact_scaled(zoomed_by))
-    meaning.bound_scales(error.count, error.spacing, spacing - zoomed_by - 1, zoomed_by)
-    meaning.exponents_add(spacing - 1, 2)
-    meaning.two_to_is_scaled(at.spacing, zoomed_by)
-    meaning.two_to_is_scaled(error.spacing, zoomed_by)
-    axis_zooms(
-      cutter.frame,
-      cutter.view,
-      from,
-      to,
-      place,
-      i,
-      at.exact() + error.exact(),
-      pixel + slack,
-    )
-    axis_zooms(
-      cutter.frame,
-      cutter.view,
-      from,
-      to,
-      place,
-      i,
-      at.exact() - error.exact(),
-      pixel - slack,
-    )
-  }
-}

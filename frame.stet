@@ -1,5 +1,5 @@
 // Turns the positions near a camera into ordinary floats.
-part cutter, shapes
+part cutter, shapes, proofs/zooming
 
 import ./coordinate { Coordinate, NotFinite, OutOfRange }
 import ./meaning { decoded_f64, distance, two_to }
@@ -292,20 +292,4 @@ fn exponent_of(tolerance: Tolerance) -> Int {
 
   proof meaning.exponents_add(float.spacing, 52)
   Int(tolerance.bits() >> 52) - 1023
-}
-
-// A view is within reach in the world's units just when it is in the screen's.
-proof fn room_zooms(a: Coordinate, b: Coordinate, radius: Coordinate, reach: Int, zoom: Int) {
-  spec (drift, zoomed_drift) = (a.exact() - b.exact(), a.exact_scaled(zoom) - b.exact_scaled(zoom))
-  spec room = two_to(reach - zoom) - radius.exact()
-  spec zoomed_room = two_to(reach) - radius.exact_scaled(zoom)
-
-  require reach.abs() <= 1 << 66, zoom.abs() <= 1 << 66
-
-  claim (-room < drift < room) == (-zoomed_room < zoomed_drift < zoomed_room)
-
-  meaning.total_is_scaled(a.pieces, 0, zoom)
-  meaning.total_is_scaled(b.pieces, 0, zoom)
-  meaning.total_is_scaled(radius.pieces, 0, zoom)
-  meaning.two_to_is_scaled(reach - zoom, zoom)
 }

@@ -1,6 +1,9 @@
 // The rules that span several calls. This file is only here for its proofs, and users can't import
 // it.
-import ./frame { Cutter, Frame, Grid, Local, Placement, Tolerance, View, cut_outline }
+import ./frame {
+  Cutter, Frame, Grid, Local, Placement, Tolerance, View, cut_outline, error_holds_on_screen,
+  grid_point_is_near,
+}
 import ./meaning { decoded_f64, distance, two_to }
 import ./position { Position }
 import ./rounding { Precision, is_within, nearest_float }
@@ -156,28 +159,6 @@ pub fn center_on_a_fine_grid<n, F: Precision>(
   snapped = view.camera.snapped(grid)
   proof grid_point_is_near(view.camera, snapped, grid)
   Frame<n, F>.new(view, tolerance, grid)
-}
-
-// On the screen, the nearest grid point is at most half of the spacing away.
-proof fn grid_point_is_near<n>(camera: Transform<n>, snapped: Transform<n>, grid: Grid) {
-  require snapped.is_snapped_from(camera, grid)
-  claim every i in 0..n {
-    distance(camera.image(snapped.center, i), 0) <= two_to(grid - 1)
-  } by {
-    (gap, image) =
-      (snapped.center.exact(i) - camera.center.exact(i), camera.image(snapped.center, i))
-    step = two_to(grid - camera.zoom)
-    meaning.gap_is_scaled(
-      snapped.center.axes[i].pieces,
-      camera.center.axes[i].pieces,
-      0,
-      camera.zoom,
-    )
-    meaning.two_to_is_scaled(grid - camera.zoom, camera.zoom)
-    meaning.sign_is_kept(two_to(grid) + 2 * image, step + 2 * gap, camera.zoom)
-    meaning.sign_is_kept(two_to(grid) - 2 * image, step - 2 * gap, camera.zoom)
-    meaning.exponents_add(grid - 1, 1)
-  }
 }
 
 // Returns the power of two, in the screen's units, that separates the floats around a point in
@@ -345,29 +326,6 @@ proof fn quarters_add<n, F: Precision>(
     if truth.under > 0 and cutter.stands_for(local, i, truth.over, truth.under) {
       is_drawn_at(cutter, local.at[i], center.at[i], truth)
     }
-  }
-}
-
-proof fn error_holds_on_screen<n, F: Precision>(
-  frame: Frame<n, F>,
-  point: Position<n>,
-  local: Local<n, F>,
-  zoomed_by: Int,
-) {
-  spec (center, zoom) = (frame.camera.center, frame.camera.zoom)
-  spec error = decoded_f64(local.error)
-
-  require zoomed_by.abs() <= 1 << 66
-  require every i in 0..n {
-    is_within(local.at[i], frame.camera.image(point, i), local.error)
-  }
-
-  claim every i in 0..n {
-    truth = point.exact_scaled(i, zoom + zoomed_by) - center.exact_scaled(i, zoom + zoomed_by)
-    distance(F.decoded(local.at[i]).exact_scaled(zoomed_by), truth) <= error.exact_scaled(zoomed_by)
-  } by {
-    (a, b) = (point.axes[i].pieces, center.axes[i].pieces)
-    meaning.error_scales(F.decoded(local.at[i]), error, a, b, zoom, zoomed_by)
   }
 }
 

@@ -2,7 +2,7 @@
 part of frame
 
 import ./bounds { Bounds }
-import ./meaning { Ratio, is_scaled, sign }
+import ./meaning { Ratio, is_scaled }
 import ./segment { span_in }
 
 // For claims: whether a place along a segment is in the view.
@@ -70,59 +70,4 @@ pub fn View.shows_box<n>(self, a: Position<n>, b: Position<n>) -> Bool {
   proof point_zooms(self, bounds, a)
   proof point_zooms(self, bounds, b)
   not bounds.hides_both(a, b)
-}
-
-// A point compares with the bounds as it does with the edges of the screen.
-proof fn point_zooms<n>(view: View<n>, bounds: Bounds<n>, point: Position<n>) {
-  spec radius = decoded_f64(view.radius).exact()
-  spec (center, zoom) = (view.camera.center, view.camera.zoom)
-
-  require view.has_bounds(bounds)
-
-  claim every i in 0..n {
-    sign(view.camera.image(point, i) + radius) == sign(point.exact(i) - bounds.low.exact(i))
-      and sign(view.camera.image(point, i) - radius) == sign(point.exact(i) - bounds.high.exact(i))
-  } by {
-    image = view.camera.image(point, i)
-    meaning.gap_is_scaled(point.axes[i].pieces, center.axes[i].pieces, 0, zoom)
-    meaning.sign_is_kept(image + radius, point.exact(i) - bounds.low.exact(i), zoom)
-    meaning.sign_is_kept(image - radius, point.exact(i) - bounds.high.exact(i), zoom)
-  }
-}
-
-// So does every place along a segment.
-proof fn segment_zooms<n>(view: View<n>, bounds: Bounds<n>, from: Position<n>, to: Position<n>) {
-  require view.has_bounds(bounds)
-  claim every place: Ratio {
-    view.shows_along(from, to, place)
-      == (place.is_valid() and every i in 0..n { bounds.spans(from, to, place, i) })
-  } by {
-    place_zooms(view, bounds, from, to, place)
-  }
-}
-
-proof fn place_zooms<n>(
-  view: View<n>,
-  bounds: Bounds<n>,
-  from: Position<n>,
-  to: Position<n>,
-  place: Ratio,
-) {
-  spec radius = decoded_f64(view.radius).exact()
-  spec (center, zoom) = (view.camera.center, view.camera.zoom)
-
-  require view.has_bounds(bounds)
-
-  claim every i in 0..n {
-    mixed = place.mix(view.camera.image(from, i), view.camera.image(to, i))
-    bounds.spans(from, to, place, i) == (distance(mixed, 0) <= radius * place.weight())
-  } by {
-    (a, b) = (from.exact(i) - center.exact(i), to.exact(i) - center.exact(i))
-    (image_a, image_b) = (view.camera.image(from, i), view.camera.image(to, i))
-    (low, high) = (bounds.low.exact(i) - center.exact(i), bounds.high.exact(i) - center.exact(i))
-    meaning.gap_is_scaled(from.axes[i].pieces, center.axes[i].pieces, 0, zoom)
-    meaning.gap_is_scaled(to.axes[i].pieces, center.axes[i].pieces, 0, zoom)
-    meaning.mix_scales(place, (a, b, low), (image_a, image_b, -radius), zoom)
-    meaning.mix_scales(place, (a, b, high), (image_a, image_b, radius), zoom)
-  }
 }
