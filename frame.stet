@@ -1,5 +1,5 @@
 // Turns the positions near a camera into ordinary floats.
-part cutter, shapes, proofs/zooming
+part along, cutter, shapes, proofs/zooming
 
 import ./coordinate { Coordinate, NotFinite, OutOfRange }
 import ./meaning { decoded_f64, distance, two_to }
