@@ -54,25 +54,18 @@ fn Frame.local_between<n, F: Precision>(
   }
 
   weight = before.plus(after)
-  var local = Local<n, F> { at: [F.from_low_bits(0); n], error: 0.0 }
-  for i in 0..n {
-    // These are as in `local`.
-    invariant every done in 0..i { @is_close(local, from, to, place, done) }
-    invariant decoded_f64(local.error).is_finite and decoded_f64(local.error).count >= 0
-    invariant every reach: Int {
-      if @is_near_along(from, to, place, reach) {
-        every axis in 0..n { is_fine_for(reach, local.at[axis], local.error) }
+  found = Local<n, F>.by_axis(i => rounded_quotient<F>(@mixed(from, to, before, after, i), weight))
+
+  proof if found is some(local) {
+    prove every i in 0..n { @is_close(local, from, to, place, i) } by {
+      mixed = @mixed(from, to, before, after, i)
+      if rounded_quotient<F>(mixed, weight) is some(rounded) {
+        rounding.larger_error_holds(rounded, mixed.exact() * two_to(0), weight.exact(), local.error)
       }
     }
-
-    rounded = try rounded_quotient<F>(@mixed(from, to, before, after, i), weight)
-    proof meaning.floats_are_ordered(local.error, rounded.error)
-    proof meaning.floats_are_ordered(rounded.error, local.error)
-    local.at[i] = rounded.value
-    local.error = max(local.error, rounded.error)
   }
 
-  local
+  found
 }
 
 // Returns where that point is on one of the frame's axes, times before + after.

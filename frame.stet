@@ -5,7 +5,7 @@ import ./coordinate { Coordinate, NotFinite, OutOfRange }
 import ./meaning { decoded_f64, distance, two_to }
 import ./position { Position }
 import ./rounding {
-  Precision, is_fine_for, is_in_range, is_within, power_of_two, rounded_difference,
+  Precision, Rounded, is_fine_for, is_in_range, is_within, power_of_two, rounded_difference,
 }
 import ./transform { Transform }
 
@@ -54,6 +54,31 @@ pub type Frame<n, F: Precision> {
 
 // A position in a frame. On each axis, the truth is at most `error` away from `at`.
 pub data Local<n, F: Precision> { at: [F; n], error: F64 }
+
+// Rounds each axis in turn, and keeps the largest error. It's none if any axis is.
+inline fn Local.by_axis<n, F: Precision>(rounded_on: pure fn(Int) -> Rounded<F>?) -> Local<n, F>? {
+  var local = Local<n, F> { at: [F.from_low_bits(0); n], error: 0.0 }
+  for i in 0..n {
+    invariant decoded_f64(local.error).is_finite and decoded_f64(local.error).count >= 0
+    invariant every done in 0..i {
+      rounded_on(done) is some(rounded)
+        and identical(local.at[done], rounded.value)
+        and decoded_f64(rounded.error).exact() <= decoded_f64(local.error).exact()
+    }
+
+    invariant decoded_f64(local.error).count == 0 or any done in 0..i {
+      rounded_on(done) is some(rounded) and identical(local.error, rounded.error)
+    }
+
+    rounded = try rounded_on(i)
+    proof meaning.floats_are_ordered(local.error, rounded.error)
+    proof meaning.floats_are_ordered(rounded.error, local.error)
+    local.at[i] = rounded.value
+    local.error = max(local.error, rounded.error)
+  }
+
+  local
+}
 
 // How to draw a frame's floats in one view: `(at - center) * scale` is a point's place on the
 // screen. These are what a vertex shader needs.
@@ -161,31 +186,7 @@ pub fn Frame.local<n, F: Precision>(self, position: Position<n>) -> Local<n, F>?
     }
   }
 
-  var local = Local<n, F> { at: [F.from_low_bits(0); n], error: 0.0 }
-  for i in 0..n {
-    // The error only grows, so it still covers the axes that are done.
-    invariant every done in 0..i {
-      is_within(local.at[done], @camera.image(position, done), local.error)
-    }
-
-    // `max` compares floats, and these facts make that a comparison of their exact values.
-    invariant decoded_f64(local.error).is_finite and decoded_f64(local.error).count >= 0
-
-    // The axes that aren't done hold 0, which is as fine as a float gets.
-    invariant every reach: Int {
-      if @is_near(position, reach) {
-        every axis in 0..n { is_fine_for(reach, local.at[axis], local.error) }
-      }
-    }
-
-    rounded = try rounded_difference<F>(position.axes[i], @camera.center.axes[i], @camera.zoom)
-    proof meaning.floats_are_ordered(local.error, rounded.error)
-    proof meaning.floats_are_ordered(rounded.error, local.error)
-    local.at[i] = rounded.value
-    local.error = max(local.error, rounded.error)
-  }
-
-  local
+  Local.by_axis(i => rounded_difference<F>(position.axes[i], @camera.center.axes[i], @camera.zoom))
 }
 
 // Returns the exact position that some of this frame's floats stand for.

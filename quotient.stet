@@ -177,6 +177,21 @@ fn divided(a: Coordinate, b: Coordinate, guess: Whole) -> Division {
   Division { whole, is_exact: rest.is_zero() }
 }
 
+// A quotient that's within its own error bound is within any larger one.
+internal proof fn larger_error_holds<F: Precision>(
+  rounded: Rounded<F>,
+  over: Int,
+  under: Int,
+  larger: F64,
+) {
+  spec bound = decoded_f64(larger)
+
+  require under > 0, is_within_quotient(rounded.value, over, under, rounded.error)
+  require bound.is_finite, decoded_f64(rounded.error).exact() <= bound.exact()
+
+  claim is_within_quotient(rounded.value, over, under, larger)
+}
+
 proof fn exponents_subtract(a: Int, b: Int, a_top: Int, b_top: Int) {
   require a_top.abs() <= 3 << 67, b_top.abs() <= 3 << 67
   require two_to(a_top) <= a < two_to(a_top + 1), two_to(b_top) <= b < two_to(b_top + 1)
