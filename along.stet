@@ -1,66 +1,40 @@
-// Rounds a place along a segment to a frame's floats.
+// Rounds a place along a segment to a frame's floats. A place between the ends is a weighted mean
+// of them, and only the last division rounds. So the floats depend on where the place is, and not
+// on which segment led to it.
 part of frame
 
 import ./coordinate { cross_products }
 import ./rounding { is_within_quotient, rounded_quotient }
+import ./segment { Place }
 
-// For claims: these are like `is_near` and `is_within`, for a place along a segment.
-spec fn Frame.is_near_along<n, F: Precision>(
+// Returns the floats nearest to a place along a segment, or none if it's too far away for them.
+fn Frame.round_place<n, F: Precision>(
   self,
   from: Position<n>,
   to: Position<n>,
-  place: Ratio,
-  reach: Int,
-) -> Bool {
-  is_in_range<F>(reach) and every i in 0..n {
-    distance(place.mix(@camera.image(from, i), @camera.image(to, i)), 0)
-      < two_to(reach) * place.weight()
-  }
-}
-
-spec fn Frame.is_close<n, F: Precision>(
-  self,
-  local: Local<n, F>,
-  from: Position<n>,
-  to: Position<n>,
-  place: Ratio,
-  axis: Int,
-) -> Bool {
-  require 0 <= axis < n
-
-  mixed = place.mix(@camera.image(from, axis), @camera.image(to, axis))
-  is_within_quotient(local.at[axis], mixed, place.weight(), local.error)
-}
-
-// The point that splits a segment is a weighted mean of its ends. Only the last division rounds, so
-// the floats depend on where the point is, and not on which segment led to it.
-fn Frame.local_between<n, F: Precision>(
-  self,
-  from: Position<n>,
-  to: Position<n>,
-  before: Coordinate,
-  after: Coordinate,
+  place: Place,
 ) -> Local<n, F>? {
-  spec place = Ratio { before: before.exact(), after: after.exact() }
-
   claim if result is some(local) {
-    every i in 0..n { @is_close(local, from, to, place, i) }
+    every i in 0..n { @is_close(local, from, to, place.ratio(), i) }
   }
 
   claim every reach: Int {
-    if @is_near_along(from, to, place, reach) {
+    if @is_near_along(from, to, place.ratio(), reach) {
       result is some(local) and every i in 0..n { is_fine_for(reach, local.at[i], local.error) }
     }
   }
 
+  :split(before, after) = place else return @local(if place is :start { from } else { to })
   weight = before.plus(after)
-  found = Local<n, F>.by_axis(i => rounded_quotient<F>(@mixed(from, to, before, after, i), weight))
+  found = Local<n, F>.by_axis(i => {
+    rounded_quotient<F>(@weighted_sum(from, to, before, after, i), weight)
+  })
 
   proof if found is some(local) {
-    prove every i in 0..n { @is_close(local, from, to, place, i) } by {
-      mixed = @mixed(from, to, before, after, i)
-      if rounded_quotient<F>(mixed, weight) is some(rounded) {
-        rounding.larger_error_holds(rounded, mixed.exact() * two_to(0), weight.exact(), local.error)
+    prove every i in 0..n { @is_close(local, from, to, place.ratio(), i) } by {
+      sum = @weighted_sum(from, to, before, after, i)
+      if rounded_quotient<F>(sum, weight) is some(rounded) {
+        rounding.larger_error_holds(rounded, sum.exact() * two_to(0), weight.exact(), local.error)
       }
     }
   }
@@ -68,8 +42,9 @@ fn Frame.local_between<n, F: Precision>(
   found
 }
 
-// Returns where that point is on one of the frame's axes, times before + after.
-fn Frame.mixed<n, F: Precision>(
+// Returns from * after + to * before, on one of the frame's axes. Divided by before + after, that's
+// the place that splits the segment in that ratio.
+fn Frame.weighted_sum<n, F: Precision>(
   self,
   from: Position<n>,
   to: Position<n>,
@@ -83,13 +58,14 @@ fn Frame.mixed<n, F: Precision>(
   claim result.exact() * two_to(0) == place.mix(@camera.image(from, axis), @camera.image(to, axis))
 
   // The frame's center splits the segment too, so its pieces cancel in the sum of these.
-  (to_center, onward) = (@offset(from, @camera.center, axis), @offset(@camera.center, to, axis))
+  to_center = @exact_offset(from, @camera.center, axis)
+  onward = @exact_offset(@camera.center, to, axis)
   (left, right) = cross_products(before, after, to_center, onward)
   left.minus(right)
 }
 
-// Returns the exact offset between two positions on one of the frame's axes, however far that is.
-fn Frame.offset<n, F: Precision>(
+// Returns the offset between two positions on one of the frame's axes, however far that is.
+fn Frame.exact_offset<n, F: Precision>(
   self,
   from: Position<n>,
   to: Position<n>,
@@ -102,4 +78,33 @@ fn Frame.offset<n, F: Precision>(
   offset = end.minus(start)
   proof meaning.sum_scales(end.pieces, start.pieces, offset.pieces, 0, @camera.zoom)
   offset.shifted(@camera.zoom)
+}
+
+// For claims: like `is_near`, for a place along a segment.
+spec fn Frame.is_near_along<n, F: Precision>(
+  self,
+  from: Position<n>,
+  to: Position<n>,
+  place: Ratio,
+  reach: Int,
+) -> Bool {
+  is_in_range<F>(reach) and every i in 0..n {
+    distance(place.mix(@camera.image(from, i), @camera.image(to, i)), 0)
+      < two_to(reach) * place.weight()
+  }
+}
+
+// For claims: on one axis, some floats are within their error bound of a place along a segment.
+spec fn Frame.is_close<n, F: Precision>(
+  self,
+  local: Local<n, F>,
+  from: Position<n>,
+  to: Position<n>,
+  place: Ratio,
+  axis: Int,
+) -> Bool {
+  require 0 <= axis < n
+
+  mixed = place.mix(@camera.image(from, axis), @camera.image(to, axis))
+  is_within_quotient(local.at[axis], mixed, place.weight(), local.error)
 }

@@ -1,5 +1,6 @@
-// Cuts a shape down to the part that a view shows. The cut is exact, and only its result is
-// rounded.
+// Cuts a shape down to the part that a view shows. Each cut first finds that part exactly, by
+// segment.stet, bounds.stet or outline.stet. Only then does it round the ends or corners, by
+// along.stet. The terms that its claims use are at the end of this file.
 part of frame
 
 import ./outline
@@ -22,40 +23,6 @@ pub type Cutter<n, F: Precision> {
   claim @view.has_bounds(@bounds)
   claim @frame.reach(@view.camera.zoom) is some(reach)
     and @view.is_around(@frame.camera.center, two_to(reach))
-
-// For claims: on one axis, some floats stand for the screen coordinate over / under. Their error
-// bound is true, and on the screen it's at most a quarter of the tolerance.
-pub spec fn Cutter.stands_for<n, F: Precision>(
-  self,
-  local: Local<n, F>,
-  axis: Int,
-  over: Int,
-  under: Int,
-) -> Bool {
-  require 0 <= axis < n
-
-  zoomed_by = @view.camera.zoom - @frame.camera.zoom
-  (at, error) = (F.decoded(local.at[axis]), decoded_f64(local.error).exact_scaled(zoomed_by))
-  pixel = at.exact_scaled(zoomed_by) + @view.camera.image(@frame.camera.center, axis)
-  at.is_finite
-    and decoded_f64(local.error).is_finite
-    and distance(pixel * under, over) <= error * under
-    and 4 * error <= decoded_f64(@frame.tolerance).exact()
-}
-
-// For claims: a place along a segment is in view, and some floats stand for it.
-pub spec fn Cutter.stands_at<n, F: Precision>(
-  self,
-  local: Local<n, F>,
-  from: Position<n>,
-  to: Position<n>,
-  place: Ratio,
-) -> Bool {
-  @view.shows_along(from, to, place) and every i in 0..n {
-    mixed = place.mix(@view.camera.image(from, i), @view.camera.image(to, i))
-    @stands_for(local, i, mixed, place.weight())
-  }
-}
 
 // Does the work that every cut to this view shares, which reads each of the cameras' pieces.
 pub fn Frame.cutter<n, F: Precision>(self, view: View<n>) -> Cutter<n, F> fails NeedsRecentering {
@@ -93,7 +60,7 @@ pub fn Cutter.cut_segment<n, F: Precision>(
   span = try span_in(@bounds, from, to)
   prove @view.shows_along(from, to, span.enter.ratio())
     and @view.shows_along(from, to, span.leave.ratio())
-  (in_view(@local_along(from, to, span.enter)), in_view(@local_along(from, to, span.leave)))
+  (@round_shown_place(from, to, span.enter), @round_shown_place(from, to, span.leave))
 }
 
 // Returns the lowest and highest corners of the part of a box that's in view, or none if no part
@@ -119,7 +86,7 @@ pub fn Cutter.cut_box<n, F: Precision>(
   shown = try @bounds.overlap(a, b)
   proof corner_zooms(@view, @bounds, shown.low, a, b)
   proof corner_zooms(@view, @bounds, shown.high, a, b)
-  (in_view(@local(shown.low)), in_view(@local(shown.high)))
+  (@round_shown_point(shown.low), @round_shown_point(shown.high))
 }
 
 // everyscale.stet exports this. It isn't a method, since one can't be limited to two dimensions.
@@ -135,9 +102,85 @@ internal fn cut_outline<F: Precision>(
 
   vertices = outline.cut(cutter.bounds, corners)
   if vertices.is_empty() { return none }
-  vertices.map(vertex => in_view(local_vertex(cutter, vertex)))
+  vertices.map(vertex => round_shown_vertex(cutter, vertex))
 }
 
+fn round_shown_vertex<F: Precision>(cutter: Cutter<2, F>, vertex: outline.Vertex) -> Local<2, F> {
+  claim if vertex.is_in(cutter.bounds) { stands_at_vertex(cutter, result, vertex) }
+
+  match vertex {
+    :on_edge(from, to, place) => {
+      proof segment_zooms(cutter.view, cutter.bounds, from, to)
+      cutter.round_shown_place(from, to, place)
+    }
+
+    :on_border(corner) => {
+      proof point_zooms(cutter.view, cutter.bounds, corner)
+      cutter.round_shown_point(corner)
+    }
+  }
+}
+
+fn Cutter.round_shown_point<n, F: Precision>(self, point: Position<n>) -> Local<n, F> {
+  claim if @view.shows(point) {
+    every i in 0..n { @stands_for(result, i, @view.camera.image(point, i), 1) }
+  }
+
+  @round_shown_place(point, point, :start)
+}
+
+// Returns the floats nearest to a place along a segment. The view has to show that place, since any
+// other may have no floats, and then this panics.
+fn Cutter.round_shown_place<n, F: Precision>(
+  self,
+  from: Position<n>,
+  to: Position<n>,
+  place: Place,
+) -> Local<n, F> {
+  claim if @view.shows_along(from, to, place.ratio()) {
+    @stands_at(result, from, to, place.ratio())
+  }
+
+  proof shown_place_has_floats(self, from, to, place)
+  @frame.round_place(from, to, place)
+    else panic("a frame that isn't asking has floats for all of the view")
+}
+
+// For claims: on one axis, some floats stand for the screen coordinate over / under. Their error
+// bound is true, and on the screen it's at most a quarter of the tolerance.
+pub spec fn Cutter.stands_for<n, F: Precision>(
+  self,
+  local: Local<n, F>,
+  axis: Int,
+  over: Int,
+  under: Int,
+) -> Bool {
+  require 0 <= axis < n
+
+  zoomed_by = @view.camera.zoom - @frame.camera.zoom
+  (at, error) = (F.decoded(local.at[axis]), decoded_f64(local.error).exact_scaled(zoomed_by))
+  pixel = at.exact_scaled(zoomed_by) + @view.camera.image(@frame.camera.center, axis)
+  at.is_finite
+    and decoded_f64(local.error).is_finite
+    and distance(pixel * under, over) <= error * under
+    and 4 * error <= decoded_f64(@frame.tolerance).exact()
+}
+
+// For claims: a place along a segment is in view, and some floats stand for it.
+pub spec fn Cutter.stands_at<n, F: Precision>(
+  self,
+  local: Local<n, F>,
+  from: Position<n>,
+  to: Position<n>,
+  place: Ratio,
+) -> Bool {
+  @view.shows_along(from, to, place) and every i in 0..n {
+    mixed = place.mix(@view.camera.image(from, i), @view.camera.image(to, i))
+    @stands_for(local, i, mixed, place.weight())
+  }
+}
+
+// For claims: the same, for a corner of a cut outline.
 spec fn stands_at_vertex<F: Precision>(
   cutter: Cutter<2, F>,
   local: Local<2, F>,
@@ -145,66 +188,6 @@ spec fn stands_at_vertex<F: Precision>(
 ) -> Bool {
   match vertex {
     :on_edge(from, to, place) => cutter.stands_at(local, from, to, place.ratio())
-    :on_border(corner) => cutter.stands_at(local, corner, corner, segment.Place.start.ratio())
+    :on_border(corner) => cutter.stands_at(local, corner, corner, Place.start.ratio())
   }
-}
-
-fn local_vertex<F: Precision>(cutter: Cutter<2, F>, vertex: outline.Vertex) -> Local<2, F>? {
-  claim if vertex.is_in(cutter.bounds) {
-    result is some(local) and stands_at_vertex(cutter, local, vertex)
-  }
-
-  match vertex {
-    :on_edge(from, to, place) => {
-      proof segment_zooms(cutter.view, cutter.bounds, from, to)
-      cutter.local_along(from, to, place)
-    }
-
-    :on_border(corner) => {
-      proof point_zooms(cutter.view, cutter.bounds, corner)
-      cutter.local(corner)
-    }
-  }
-}
-
-fn in_view<n, F: Precision>(local: Local<n, F>?) -> Local<n, F> {
-  local else panic("a frame that isn't asking has floats for all of the view")
-}
-
-fn Cutter.local<n, F: Precision>(self, point: Position<n>) -> Local<n, F>? {
-  claim if @view.shows(point) {
-    result is some(local)
-      and every i in 0..n { @stands_for(local, i, @view.camera.image(point, i), 1) }
-  }
-
-  @local_along(point, point, :start)
-}
-
-// Like `Frame.local`, for a place along a segment.
-fn Cutter.local_along<n, F: Precision>(
-  self,
-  from: Position<n>,
-  to: Position<n>,
-  place: segment.Place,
-) -> Local<n, F>? {
-  claim if @view.shows_along(from, to, place.ratio()) {
-    result is some(local) and @stands_at(local, from, to, place.ratio())
-  }
-
-  found = match place {
-    :start => @frame.local(from)
-    :split(before, after) => @frame.local_between(from, to, before, after)
-    :end => @frame.local(to)
-  }
-
-  proof if @frame.reach(@view.camera.zoom) is some(reach)
-      and @view.shows_along(from, to, place.ratio()) {
-    frame_reach = reach - (@view.camera.zoom - @frame.camera.zoom)
-    place_is_near(@frame, @view, from, to, place.ratio(), reach)
-    prove place is not :start or @frame.is_near(from, frame_reach)
-    prove place is not :end or @frame.is_near(to, frame_reach)
-    if found is some(local) { floats_stand_at(self, local, from, to, place.ratio(), reach) }
-  }
-
-  found
 }

@@ -347,7 +347,7 @@ test "a radius may be 0, a tolerance may not, and neither may be negative or inf
   expect Radius.of(bad) is none and Tolerance.of(bad) is none
 }
 
-type Place = Int where -(1 << 30) <= it <= 1 << 30
+type FinePan = Int where -(1 << 30) <= it <= 1 << 30
 
 // The tolerance is the least that a frame accepts for this radius, and the pan leaves the view's
 // edge just inside the frame's limit.
@@ -357,7 +357,7 @@ fn check_tightest<F: Precision + Float>(tolerance: F64, pan: [Int; 2], zoom: Int
   expect check_fine_or_asks(Frame<2, F>.new(view, tolerance), moved(view, pan, -15 - zoom, zoom))
 }
 
-test "drawing is within the tolerance when that is as tight as it can be" (x: Place, y: Place) {
+test "drawing is within the tolerance when that is as tight as it can be" (x: FinePan, y: FinePan) {
   for zoom in [-7, 0, 7] {
     check_tightest<F32>(0.125, [x, y], zoom)
     check_tightest<F64>(1.0.ldexp(-32), [x, y], zoom)

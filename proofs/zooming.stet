@@ -165,6 +165,27 @@ proof fn axis_zooms<n, F: Precision>(
   )
 }
 
+// Every place that a cutter's view shows has floats, and they stand for it on the screen.
+proof fn shown_place_has_floats<n, F: Precision>(
+  cutter: Cutter<n, F>,
+  from: Position<n>,
+  to: Position<n>,
+  place: Place,
+) {
+  spec (frame, view, ratio) = (cutter.frame, cutter.view, place.ratio())
+
+  claim if view.shows_along(from, to, ratio) and frame.round_place(from, to, place) returns found {
+    found is some(local) and cutter.stands_at(local, from, to, ratio)
+  }
+
+  if frame.reach(view.camera.zoom) is some(reach) and view.shows_along(from, to, ratio) {
+    place_is_near(frame, view, from, to, ratio, reach)
+    if frame.round_place(from, to, place) returns found and found is some(local) {
+      floats_stand_at(cutter, local, from, to, ratio, reach)
+    }
+  }
+}
+
 // A place that's in view is within the frame's reach.
 proof fn place_is_near<n, F: Precision>(
   frame: Frame<n, F>,
