@@ -1,11 +1,15 @@
 import big { Integer }
-import ./model { Digits, NearPower, built_point, exact_float, on_axes, times_power, value_of }
-import ./scenes { view_on }
+import ./model { Digits, NearPower, built_point, exact_float, on_axes, times_power }
+import ./scenes { home, image_of, plain_view, view_on }
 
-// How far a float is from where a camera puts a point on one axis, in big integers.
-fn miss<n>(x: F64, camera: Transform<n>, point: Position<n>, axis: Int) -> Integer {
-  offset = value_of(point.axes[axis]).sub(value_of(camera.center.axes[axis]))
-  times_power(offset, camera.zoom).sub(exact_float(x)).abs()
+// How far some floats are from where a camera puts a point, on each axis.
+fn misses<n, F: Precision>(
+  floats: [F; n],
+  camera: Transform<n>,
+  point: Position<n>,
+) -> List<Integer> {
+  image = image_of(camera, point)
+  List.filled_by(n, i => image[i].sub(exact_float(F64(floats[i]))).abs())
 }
 
 fn at_most(a: Integer, b: Integer) -> Bool { a.compare(b) <= 0 }
@@ -51,8 +55,8 @@ fn points_in<n>(view: View<n>) -> List<Position<n>> {
 
 fn expect_within_error<n, F: Precision>(frame: Frame<n, F>, point: Position<n>) {
   local = frame.local(point) else return
-  for axis, x in local.at {
-    expect at_most(miss(F64(x), frame.camera, point, axis), exact_float(local.error))
+  for miss in misses(local.at, frame.camera, point) {
+    expect at_most(miss, exact_float(local.error))
   }
 
   expect frame.local(frame.position(local.at)) == Local { at: local.at, error: 0.0 }
@@ -90,8 +94,8 @@ fn check_fine_or_asks<n, F: Precision + Float>(frame: Frame<n, F>, view: View<n>
       expect at_most(times_power(exact_float(gap_at(x)), zoomed_by), tolerance)
     }
 
-    for axis, pixel in placement.on_screen(local.at) {
-      expect at_most(miss(F64(pixel), view.camera, point, axis), tolerance)
+    for miss in misses(placement.on_screen(local.at), view.camera, point) {
+      expect at_most(miss, tolerance)
     }
   }
 
@@ -145,8 +149,7 @@ test "so is a frame with a grid" (center: [Digits; 3], moves: Moves, grid: Grid)
   check_journey<3, F64>(center, 1e-10, moves, grid)
 }
 
-const home = View<2> { camera: Transform.identity(), radius: 1000.0 }
-const home_in_space = View<3> { camera: Transform.identity(), radius: 1000.0 }
+const home_in_space = plain_view<3>()
 
 fn along(axis: Int, length: Int) -> [Int; 3] {
   var offset = [0; 3]

@@ -5,7 +5,7 @@ import ./model { exact, exact_float, nearest_multiple, times_power, value_of }
 import ./position { Position }
 import ./rounding { Precision }
 import ./scenes {
-  Mark, Scene, Stroke, exactly, expect_drawn_at, marked, plain_view, point, stops_in_view, view_on,
+  Mark, Scene, Stroke, check_cut, exactly, home, marked, plain_view, point, view_on,
 }
 
 fn view_at(x: Int, y: Int) -> View<2> { view_on(Position.from_ints([x, y]), 0) }
@@ -108,7 +108,7 @@ test "the widest view that a frame accepts works with the finest grid" {
 }
 
 test "a view that's too wide is refused with a grid too, and the frame stays as it was" {
-  wide = View { ..plain_view<2>(), radius: 65536.0 }
+  wide = View { ..home, radius: 65536.0 }
   expect on_grid(wide) fails TooCoarse { .. }
 
   var frame = on_grid(view_at(5000, -7000))
@@ -160,18 +160,13 @@ test "frames with one camera give the same floats, whatever their views, toleran
   check_same_floats<4, F64>(scene, grid, marks)
 }
 
-fn check_cut<n, F: Precision + Float>(scene: Scene, grid: Grid, stroke: Stroke) {
+fn check_cut_on_grid<n, F: Precision + Float>(scene: Scene, grid: Grid, stroke: Stroke) {
   view = scene.view<n>()
-  frame = Frame<n, F>.new(view, 0.01, grid)
   (from, to) = stroke.ends(view)
-  (cut, stops) = (frame.cutter(view).cut_segment(from, to), stops_in_view(view, from, to))
-  expect (cut is none) == stops.is_empty()
-  (first, last) = cut else return
-  expect_drawn_at(frame, view, first, from, to, stops[0])
-  expect_drawn_at(frame, view, last, from, to, stops[stops.size - 1])
+  check_cut(Frame<n, F>.new(view, 0.01, grid), view, from, to)
 }
 
 test "a cut is drawn within the tolerance on any grid" (scene: Scene, grid: Grid, stroke: Stroke) {
-  check_cut<2, F32>(scene, grid, stroke)
-  check_cut<3, F64>(scene, grid, stroke)
+  check_cut_on_grid<2, F32>(scene, grid, stroke)
+  check_cut_on_grid<3, F64>(scene, grid, stroke)
 }

@@ -8,7 +8,7 @@ import ./scenes { view_on }
 
 // Returns a number under 1 with this many pieces, on consecutive levels or with gaps. It's built by
 // doubling, so that the work of building it is in proportion too.
-fn crumbs(edit rng: Rng, pieces: Int) -> Coordinate {
+fn random_fraction(edit rng: Rng, pieces: Int) -> Coordinate {
   gap = 64 * rng.between(1, 4)
   var total = Coordinate.times_power(rng.between(1, 1 << 62), -gap)
   while total.pieces.size < pieces { total = total.minus(total.scaled(-gap * total.pieces.size)) }
@@ -16,14 +16,14 @@ fn crumbs(edit rng: Rng, pieces: Int) -> Coordinate {
   total
 }
 
-fn fraction<n>(edit rng: Rng, pieces: Int) -> Position<n> {
-  Position.by_axis(_ => crumbs(edit rng, pieces))
+fn random_offset<n>(edit rng: Rng, pieces: Int) -> Position<n> {
+  Position.by_axis(_ => random_fraction(edit rng, pieces))
 }
 
 // Returns a point with a few pieces, up to three of the view's radii from the origin.
 fn pixel<n>(edit rng: Rng) -> Position<n> {
   whole = Position<n>.by_axis(_ => Coordinate.from_int(rng.between(-3000, 3000)))
-  whole.plus(fraction<n>(edit rng, rng.between(1, 4)))
+  whole.plus(random_offset<n>(edit rng, rng.between(1, 4)))
 }
 
 // Makes every call that takes a shape, and counts the shapes that are in view.
@@ -47,13 +47,14 @@ data Drawing<n, F: Precision> { view: View<n>, frame: Frame<n, F>, corners: List
 
 fn drawing<n, F: Precision>(edit rng: Rng, kind: Kind, pieces: Int) -> Drawing<n, F> {
   zoom = rng.between(-200, 200)
-  var view = view_on(fraction<n>(edit rng, pieces).scaled(-zoom), zoom)
+  var view = view_on(random_offset<n>(edit rng, pieces).scaled(-zoom), zoom)
   var corners = List.filled_by(8, _ => pixel<n>(edit rng).scaled(-zoom))
   var centered = copy view, grid: Grid? = none
   match kind {
     :no_grid => {}
     :grid => grid = rng.between(0, 16)
-    :moved_since_centering => centered.camera.center = fraction<n>(edit rng, pieces).scaled(-zoom)
+    :moved_since_centering =>
+      centered.camera.center = random_offset<n>(edit rng, pieces).scaled(-zoom)
 
     // These corners take on the camera's pieces, and their neighbors don't.
     :corners_at_the_pointer => for i in 0..corners.size by 2 {

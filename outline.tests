@@ -1,10 +1,10 @@
 import big { Integer }
-import ./frame { Cutter, Frame, Local, View, cut_outline }
+import ./frame { Frame, Local, View, cut_outline }
 import ./model { exact, exact_float, value_of }
 import ./rounding { Precision }
 import ./scenes {
-  Fraction, Mark, Scene, Stretch, crumbs, exactly, expect_drawn_at, image_along, image_of,
-  is_on_screen, marked, plain_view, point, stops_in_view, stretched, view_on,
+  Fraction, Mark, Scene, Stretch, exactly, expect_drawn_at, home, home_cutter, home_frame,
+  image_along, image_of, is_on_screen, long_sum, marked, point, stops_in_view, stretched, view_on,
 }
 
 // A point on the screen. Its two fractions have the same denominator.
@@ -100,12 +100,6 @@ test "a cut outline is in view, and winds as the true one does" (scene: Scene, d
   check_outline(scene.frame<2, F32>(), view, corners)
   check_outline(scene.frame<2, F64>(), view, corners)
 }
-
-const home = plain_view<2>()
-
-const home_frame = Frame<2, F32>.new(home, 0.01)
-
-fn home_cutter() -> Cutter<2, F32> { home_frame.cutter(home) }
 
 fn whole(corners: [[Int; 2]]) -> List<Position<2>> { corners.map(xy => Position.from_ints(xy)) }
 
@@ -212,7 +206,7 @@ fn cut_in(view: View<2>, corners: [Position<2>]) -> List<Local<2, F32>>? {
 
 test "the finest of a camera's many pieces decides whether an outline touches the view" {
   triangle = whole([[-9000, 11000], [11000, -9000], [11000, 11000]])
-  center = point([crumbs, "0"]).minus(point(["0", crumbs]))
+  center = point([long_sum, "0"]).minus(point(["0", long_sum]))
   touching = view_on(center, 0)
   locals = cut_in(touching, triangle) else panic("the triangle touches the view")
   expect locals.has(exactly(1000, 1000))

@@ -1,7 +1,8 @@
-// Views and points for the tests of shapes, and where big integers put them on the screen.
+// Views and points for the tests of frames and shapes, and where big integers put them on the
+// screen.
 import big { Integer }
 import ./coordinate { Coordinate }
-import ./frame { Frame, Local, View }
+import ./frame { Cutter, Frame, Local, View }
 import ./model {
   Digit, Digits, NearPower, built_point, exact, exact_float, expect_nearest_to, on_axes,
   times_power, value_of,
@@ -21,13 +22,18 @@ pub fn point<n>(axes: [Str; n]) -> Position<n> {
 }
 
 // This is 2^-64 + 2^-128 + ... + 2^-19200, such as a deep dive leaves in a camera.
-pub const crumbs = List.filled_by(300, i => "2^{-64 * (i + 1)}").join(" + ")
+pub const long_sum = List.filled_by(300, i => "2^{-64 * (i + 1)}").join(" + ")
 
 pub fn view_on<n>(center: Position<n>, zoom: Int) -> View<n> {
   View { camera: Transform { center, zoom }, radius: 1000.0 }
 }
 
 pub fn plain_view<n>() -> View<n> { view_on(Position<n>.origin(), 0) }
+
+// The view, frame and cutter of most plain cases.
+pub const home = plain_view<2>()
+pub const home_frame = Frame<2, F32>.new(home, 0.01)
+pub fn home_cutter() -> Cutter<2, F32> { home_frame.cutter(home) }
 
 // The F32s for a place that they hold exactly.
 pub fn exactly(x: F32, y: F32) -> Local<2, F32> { Local { at: [x, y], error: 0.0 } }
@@ -171,4 +177,25 @@ pub fn expect_drawn_at<n, F: Precision + Float>(
     miss = truth.over.sub(exact_float(F64(pixels[i])).mul(truth.under)).abs()
     expect miss.compare(exact_float(frame.tolerance).mul(truth.under)) <= 0
   }
+}
+
+// Checks a segment's cut against the slow model.
+pub fn check_cut<n, F: Precision + Float>(
+  frame: Frame<n, F>,
+  view: View<n>,
+  from: Position<n>,
+  to: Position<n>,
+) {
+  (cut, stops) = (frame.cutter(view).cut_segment(from, to), stops_in_view(view, from, to))
+  expect (cut is none) == stops.is_empty()
+  expect (cut is not none) == view.shows_segment(from, to)
+  (first, last) = cut else return
+
+  expect_drawn_at(frame, view, first, from, to, stops[0])
+  expect_drawn_at(frame, view, last, from, to, stops[stops.size - 1])
+
+  // Shapes that share a corner or an edge meet without a crack.
+  if view.shows_point(from) { expect frame.local(from) == first }
+  if view.shows_point(to) { expect frame.local(to) == last }
+  expect frame.cutter(view).cut_segment(to, from) == (last, first)
 }

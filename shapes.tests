@@ -1,11 +1,11 @@
 import ./coordinate { Coordinate }
-import ./frame { Cutter, Frame, Grid, Local, NeedsRecentering, View }
+import ./frame { Frame, Grid, Local, NeedsRecentering, View }
 import ./model { exact_float, value_of }
 import ./position { Position }
 import ./rounding { Precision }
 import ./scenes {
-  Mark, Scene, Stroke, crumbs, stops_in_view, exactly, expect_drawn_at, image_of, marked,
-  plain_view, point, view_on,
+  Mark, Scene, Stroke, check_cut, exactly, home, home_cutter, home_frame, image_of, long_sum,
+  marked, plain_view, point, stops_in_view, view_on,
 }
 
 fn check_point<n>(view: View<n>, marks: [Mark]) {
@@ -21,10 +21,9 @@ test "a point is shown just when big integers put it in view" (scene: Scene, mar
 }
 
 test "a point on the view's edge is in view, and one just past it isn't" {
-  view = plain_view<2>()
-  expect view.shows_point(point(["1000", "0"])) and view.shows_point(point(["0", "-1000"]))
-  expect not view.shows_point(point(["1000 + 2^-500", "0"]))
-  expect not view.shows_point(point(["0", "-1000 - 2^-500"]))
+  expect home.shows_point(point(["1000", "0"])) and home.shows_point(point(["0", "-1000"]))
+  expect not home.shows_point(point(["1000 + 2^-500", "0"]))
+  expect not home.shows_point(point(["0", "-1000 - 2^-500"]))
 }
 
 fn check_box<n>(view: View<n>, first: [Mark], second: [Mark]) {
@@ -47,7 +46,7 @@ test "a box is shown just when it overlaps the view" (scene: Scene, a: [Mark; 4]
 
 test "a box is solid, so one that surrounds the view is shown" {
   (a, b) = (point(["2^400", "-2^400"]), point(["-2^400", "2^400"]))
-  expect plain_view<2>().shows_box(a, b)
+  expect home.shows_box(a, b)
 }
 
 fn check_cut_box<n, F: Precision>(scene: Scene, first: [Mark], second: [Mark]) {
@@ -76,12 +75,6 @@ test "a box is cut to its overlap with the view" (scene: Scene, a: [Mark; 4], b:
   check_cut_box<3, F64>(scene, a, b)
   check_cut_box<4, F32>(scene, a, b)
 }
-
-const home = plain_view<2>()
-
-const home_frame = Frame<2, F32>.new(home, 0.01)
-
-fn home_cutter() -> Cutter<2, F32> { home_frame.cutter(home) }
 
 test "a box's corners may be far away, and in any order" {
   (a, b) = (point(["2^400", "-7"]), point(["20", "2^400"]))
@@ -140,26 +133,6 @@ fn check_cut_segment<n, F: Precision + Float>(scene: Scene, stroke: Stroke) {
   check_cut(scene.frame<n, F>(), scene.view<n>(), from, to)
 }
 
-fn check_cut<n, F: Precision + Float>(
-  frame: Frame<n, F>,
-  view: View<n>,
-  from: Position<n>,
-  to: Position<n>,
-) {
-  cut = frame.cutter(view).cut_segment(from, to)
-  expect (cut is not none) == view.shows_segment(from, to)
-  (first, last) = cut else return
-
-  stops = stops_in_view(view, from, to)
-  expect_drawn_at(frame, view, first, from, to, stops[0])
-  expect_drawn_at(frame, view, last, from, to, stops[stops.size - 1])
-
-  // Shapes that share a corner or an edge meet without a crack.
-  if view.shows_point(from) { expect frame.local(from) == first }
-  if view.shows_point(to) { expect frame.local(to) == last }
-  expect frame.cutter(view).cut_segment(to, from) == (last, first)
-}
-
 test "a cut segment's ends are the floats nearest to the model's" (scene: Scene, stroke: Stroke) {
   check_cut_segment<1, F32>(scene, stroke)
   check_cut_segment<2, F32>(scene, stroke)
@@ -177,7 +150,6 @@ fn check_after_a_dive<n, F: Precision + Float>(scene: Scene, stroke: Stroke, gri
   var view = scene.view<n>()
   left_over = view.camera.center.plus(view.camera.center.scaled(-600))
   view.camera.center = left_over.scaled(-400 - scene.zoom)
-  expect view.shows_segment(from, to) == (stops_in_view(view, from, to).size > 0)
   check_cut(Frame<n, F>.new(view, 0.01, grid), view, from, to)
 }
 
@@ -282,7 +254,7 @@ test "a segment is cut to the view in the frame's floats, until the frame needs 
 }
 
 test "a plain segment is cut exactly by a camera with many pieces" {
-  view = view_on(point([crumbs, crumbs]), 0)
+  view = view_on(point([long_sum, long_sum]), 0)
   frame = Frame<2, F32>.new(view, 0.01)
   cut = frame.cutter(view).cut_segment(point(["-9000", "-4500"]), point(["9000", "4500"]))
   (first, last) = cut else panic("the segment is in view")
@@ -292,7 +264,7 @@ test "a plain segment is cut exactly by a camera with many pieces" {
 
 test "the finest of a camera's many pieces decides whether a segment touches the view" {
   (from, to) = (point(["-9000", "11000"]), point(["11000", "-9000"]))
-  center = point([crumbs, "0"]).minus(point(["0", crumbs]))
+  center = point([long_sum, "0"]).minus(point(["0", long_sum]))
   (touching, corner) = (view_on(center, 0), exactly(1000, 1000))
   expect touching.shows_segment(from, to)
   expect Frame<2, F32>.new(touching, 0.01).cutter(touching).cut_segment(from, to)
@@ -305,7 +277,7 @@ test "the finest of a camera's many pieces decides whether a segment touches the
 
 test "a camera's many pieces decide whether a box is in view, and count in its corners' errors" {
   (a, b) = (point(["1000", "-5000"]), point(["5000", "5000"]))
-  showing = view_on(point([crumbs, "0"]), 0)
+  showing = view_on(point([long_sum, "0"]), 0)
   expect showing.shows_box(a, b)
   expect Frame<2, F32>.new(showing, 0.01).cutter(showing).cut_box(a, b)
     == (Local { ..exactly(1000, -1000), error: 1.0.ldexp(-15) }, exactly(1000, 1000))
