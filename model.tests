@@ -74,30 +74,55 @@ pub fn exact_float(x: F64) -> Integer {
   if x < 0.0 { size.neg() } else { size }
 }
 
-// Checks that a float is the nearest to over / under, or the even one of two, by comparing it with
-// its neighbors. Returns whether it's exact, and checks that `error` covers it if not.
-pub fn expect_nearest_to<F: Precision>(
-  over: Integer,
-  under: Integer,
-  value: F,
-  error: F64,
-) -> Bool {
+// A quotient of big integers, such as how far along a segment a point is.
+pub data Fraction { over: Integer, under: Integer } where under.sign() > 0
+
+pub fn Fraction.compare(self, other: Fraction) -> Int {
+  @over.mul(other.under).compare(other.over.mul(@under))
+}
+
+// Returns how far a float is from the fraction, times `under`.
+pub fn Fraction.scaled_miss(self, x: F64) -> Integer { @over.sub(exact_float(x).mul(@under)).abs() }
+
+// Checks that each float is the nearest to its truth, or the even one of two, by comparing it with
+// its neighbors. The error has to cover them all, be 0 just if they're all exact, and be at most a
+// step of the coarsest.
+pub fn expect_nearest<F: Precision>(truths: [Fraction], floats: [F], error: F64) {
+  require truths.size == floats.size
+
+  var is_exact = true, coarsest = 0.0
+  for i, truth in truths {
+    x = F64(floats[i])
+    miss = truth.scaled_miss(x)
+    expect miss.compare(exact_float(error).mul(truth.under)) <= 0
+    if not miss.is_zero() { is_exact = false }
+
+    var step = F64.infinity()
+    for neighbor in neighbors(floats[i]).filter(y => y.is_finite()) {
+      order = miss.compare(truth.scaled_miss(neighbor))
+      expect order < 0 or (order == 0 and is_even(floats[i]))
+      step = min(step, (neighbor - x).abs())
+    }
+
+    coarsest = max(coarsest, step)
+  }
+
+  expect (error == 0.0) == is_exact
+  expect error <= coarsest
+}
+
+fn neighbors<F: Precision>(value: F) -> List<F64> {
   x = F64(value)
-  (neighbors, is_even) = if F.significand_bits == 24 {
-    single = F32(x)
-    ([1, -1].map(way => F64(single.nextafter(F32(way) * F32.infinity()))), single.bits() % 2 == 0)
+  if F.significand_bits == 24 {
+    [F32.infinity(), -F32.infinity()].map(way => F64(F32(x).nextafter(way)))
   } else {
-    ([1.0, -1.0].map(way => x.nextafter(way * F64.infinity())), x.bits() % 2 == 0)
+    [F64.infinity(), -F64.infinity()].map(way => x.nextafter(way))
   }
+}
 
-  miss = over.sub(exact_float(x).mul(under)).abs()
-  expect miss.compare(exact_float(error).mul(under)) <= 0
-  for neighbor in neighbors.filter(y => y.is_finite()) {
-    order = miss.compare(over.sub(exact_float(neighbor).mul(under)).abs())
-    expect order < 0 or (order == 0 and is_even)
-  }
-
-  miss.is_zero()
+fn is_even<F: Precision>(value: F) -> Bool {
+  x = F64(value)
+  if F.significand_bits == 24 { F32(x).bits() % 2 == 0 } else { x.bits() % 2 == 0 }
 }
 
 // Returns the first n values, so that one drawn input serves for several numbers of axes.

@@ -1,10 +1,10 @@
 import big { Integer }
 import ./frame { Frame, Local, View, cut_outline }
-import ./model { exact, exact_float, value_of }
+import ./model { Fraction, exact, exact_float, value_of }
 import ./rounding { Precision }
 import ./scenes {
-  Fraction, Mark, Scene, Stretch, exactly, expect_drawn_at, home, home_cutter, home_frame,
-  image_along, image_of, is_on_screen, long_sum, marked, point, stops_in_view, stretched, view_on,
+  Mark, Scene, Stretch, exactly, expect_drawn_at, home, home_cutter, home_frame, image_along,
+  image_of, is_on_screen, long_sum, marked, point, stops_in_view, stretched, view_on,
 }
 
 // A point on the screen. Its two fractions have the same denominator.

@@ -1,36 +1,23 @@
 import big { Integer }
-import ./model {
-  Digits, NearPower, built, exact, exact_float, expect_nearest_to, times_power, value_of,
-}
+import ./model { Digits, Fraction, NearPower, built, exact, expect_nearest, times_power, value_of }
 
-// Checks a float against its two neighbors, which needs no second way of rounding.
-fn expect_nearest(truth: Integer, value: F64, neighbors: [F64], is_even: Bool, error: F64) {
-  miss = truth.sub(exact_float(value)).abs()
-  expect miss.compare(exact_float(error)) <= 0
-  expect (error == 0.0) == miss.is_zero()
-  for neighbor in neighbors.filter(x => x.is_finite()) {
-    order = miss.compare(truth.sub(exact_float(neighbor)).abs())
-    expect order < 0 or (order == 0 and is_even)
-    expect error <= (neighbor - value).abs()
+fn check_rounding<F: Precision>(truth: Fraction, found: Rounded<F>?) {
+  // The floats overflow from here up.
+  limit = if F.significand_bits == 24 {
+    exact((1 << 25) - 1, 103)
+  } else {
+    exact((1 << 54) - 1, 970)
   }
+
+  expect (found is none) == (truth.over.abs().compare(limit.mul(truth.under)) >= 0)
+  if found is some(Rounded { value, error }) { expect_nearest([truth], [value], error) }
 }
 
 fn expect_rounded(a: Coordinate, b: Coordinate, zoom: Int) {
-  truth = times_power(value_of(a).sub(value_of(b)), zoom)
-
-  double = rounded_difference<F64>(a, b, zoom)
-  expect (double is none) == (truth.abs().compare(exact((1 << 54) - 1, 970)) >= 0)
-  if double is some(Rounded { value, error }) {
-    neighbors = [value.nextafter(F64.infinity()), value.nextafter(-F64.infinity())]
-    expect_nearest(truth, value, neighbors, value.bits() % 2 == 0, error)
-  }
-
-  single = rounded_difference<F32>(a, b, zoom)
-  expect (single is none) == (truth.abs().compare(exact((1 << 25) - 1, 103)) >= 0)
-  if single is some(Rounded { value, error }) {
-    neighbors = [F64(value.nextafter(F32.infinity())), F64(value.nextafter(-F32.infinity()))]
-    expect_nearest(truth, value, neighbors, value.bits() % 2 == 0, error)
-  }
+  over = times_power(value_of(a).sub(value_of(b)), zoom)
+  truth = Fraction { over, under: Integer.from_int(1) }
+  check_rounding(truth, rounded_difference<F32>(a, b, zoom))
+  check_rounding(truth, rounded_difference<F64>(a, b, zoom))
 }
 
 test "a difference rounds to the nearest float" (a: Digits, b: Digits, zoom: NearPower) {
@@ -85,19 +72,10 @@ test "extreme zooms and levels don't overflow" {
     == Rounded { value: 0.0, error: 5e-324 }
 }
 
-// The floats overflow from `limit` up.
-fn check_quotient<F: Precision>(a: Coordinate, b: Coordinate, limit: Integer) {
-  (over, under) = (value_of(a).mul(exact(1)), value_of(b))
-  found = rounded_quotient<F>(a, b)
-  expect (found is none) == (over.abs().compare(limit.mul(under)) >= 0)
-  if found is some(Rounded { value, error }) {
-    expect expect_nearest_to(over, under, value, error) == (error == 0.0)
-  }
-}
-
 fn expect_quotient(a: Coordinate, b: Coordinate) {
-  check_quotient<F32>(a, b, exact((1 << 25) - 1, 103))
-  check_quotient<F64>(a, b, exact((1 << 54) - 1, 970))
+  truth = Fraction { over: value_of(a).mul(exact(1)), under: value_of(b) }
+  check_rounding(truth, rounded_quotient<F32>(a, b))
+  check_rounding(truth, rounded_quotient<F64>(a, b))
 }
 
 // Any digits give a divisor, since 1 stands in for 0.

@@ -4,7 +4,7 @@ import big { Integer }
 import ./coordinate { Coordinate }
 import ./frame { Cutter, Frame, Local, View }
 import ./model {
-  Digit, Digits, NearPower, built_point, exact, exact_float, expect_nearest_to, on_axes,
+  Digit, Digits, Fraction, NearPower, built_point, exact, exact_float, expect_nearest, on_axes,
   times_power, value_of,
 }
 import ./position { Position }
@@ -108,13 +108,6 @@ pub fn stretched<n>(end: Position<n>, about: Position<n>, stretch: Stretch) -> P
   about.plus(end.minus(about).scaled(stretch else 0))
 }
 
-// How far along a segment a point is, from 0 to 1.
-pub data Fraction { over: Integer, under: Integer } where under.sign() > 0
-
-pub fn Fraction.compare(self, other: Fraction) -> Int {
-  @over.mul(other.under).compare(other.over.mul(@under))
-}
-
 // Returns where a camera puts the point that's this far along a segment.
 pub fn image_along<n>(
   camera: Transform<n>,
@@ -164,17 +157,12 @@ pub fn expect_drawn_at<n, F: Precision + Float>(
   to: Position<n>,
   along: Fraction,
 ) {
-  var is_exact = true
-  for i, truth in image_along(frame.camera, from, to, along) {
-    if not expect_nearest_to(truth.over, truth.under, local.at[i], local.error) { is_exact = false }
-  }
-
-  expect (local.error == 0.0) == is_exact
+  expect_nearest(image_along(frame.camera, from, to, along), local.at, local.error)
 
   placement = frame.placement(view) else panic("the frame has cut a shape to this view")
   pixels = placement.on_screen(local.at)
   for i, truth in image_along(view.camera, from, to, along) {
-    miss = truth.over.sub(exact_float(F64(pixels[i])).mul(truth.under)).abs()
+    miss = truth.scaled_miss(F64(pixels[i]))
     expect miss.compare(exact_float(frame.tolerance).mul(truth.under)) <= 0
   }
 }
