@@ -84,7 +84,9 @@ fn parts_of(whole: Digits, part: Digits) -> (Coordinate, Coordinate) {
   (long, built(whole).minus(long))
 }
 
-test "so does a difference of products, whether or not the sums are short" (digits: [Digits; 4]) {
+test "cross products agree with big integers, whether or not the sums are short" (
+  digits: [Digits; 4],
+) {
   ((a, b), (c, d)) = (parts_of(digits[0], digits[1]), parts_of(digits[2], digits[3]))
   for other in [d, d.negated()] {
     (left, right) = cross_products(a, b, c, other)

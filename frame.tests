@@ -134,17 +134,27 @@ test "a frame is fine enough all through a journey, or asks" (center: [Digits; 2
   check_journey<2, F64>(center, 1e-10, moves)
 }
 
-test "so is a frame in three dimensions" (center: [Digits; 3], moves: Moves) {
+test "a frame in three dimensions is fine enough all through a journey, or asks" (
+  center: [Digits; 3],
+  moves: Moves,
+) {
   check_journey<3, F32>(center, 0.01, moves)
   check_journey<3, F64>(center, 1e-10, moves)
 }
 
-test "so is a frame in one dimension, or in four" (center: [Digits; 4], moves: Moves) {
+test "a frame in one or four dimensions is fine enough all through a journey, or asks" (
+  center: [Digits; 4],
+  moves: Moves,
+) {
   check_journey<1, F64>(center, 1e-10, moves)
   check_journey<4, F32>(center, 0.01, moves)
 }
 
-test "so is a frame with a grid" (center: [Digits; 3], moves: Moves, grid: Grid) {
+test "a frame with a grid is fine enough all through a journey, or asks" (
+  center: [Digits; 3],
+  moves: Moves,
+  grid: Grid,
+) {
   check_journey<2, F32>(center, 0.01, moves, grid)
   check_journey<3, F64>(center, 1e-10, moves, grid)
 }

@@ -106,7 +106,7 @@ fn whole(corners: [[Int; 2]]) -> List<Position<2>> { corners.map(xy => Position.
 // Each coordinate is beyond an edge, on one, or between them.
 const grid = [-3000, -1000, 500, 1000, 2000]
 
-test "so is every triangle on a grid around the view" {
+test "every triangle on a grid around the view is cut to one that winds as it does" {
   set_time_limit(120s)
   points = whole(grid.flat_map(x => grid.map(y => [x, y])))
   for i in 0..points.size {
@@ -119,7 +119,7 @@ test "so is every triangle on a grid around the view" {
 }
 
 // The sides that such an edge's ends are on don't say which way round the view it goes.
-test "so is one whose edge runs between opposite corners, and only just misses or meets the view" {
+test "a cut outline winds rightly when a diagonal edge only just misses or meets the view" {
   (x, y, nudge) = (each(1, -1), each(1, -1), each(-1, 0, 1))
   corners = whole([[-4000 * x, -2000 * y], [2000 * x, 4000 * y], [9000 * x, -9000 * y]])
   for third in [corners[2], corners[2].negated()] {
@@ -133,7 +133,7 @@ test "so is one whose edge runs between opposite corners, and only just misses o
 type Step = Int where -2 <= it <= 2
 type Steps = List<Step> where it.size <= 24
 
-test "so is an outline that goes round and round the view, and doubles back" (steps: Steps) {
+test "a cut outline winds rightly when it laps the view and doubles back" (steps: Steps) {
   ring = [[-3, -3], [0, -3], [3, -3], [3, 0], [3, 3], [0, 3], [-3, 3], [-3, 0]]
   var at = steps.size, corners = List<[Int; 2]>()
   for step in steps {

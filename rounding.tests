@@ -25,7 +25,11 @@ test "a difference rounds to the nearest float" (a: Digits, b: Digits, zoom: Nea
   expect_rounded(built(a), built(b), 4 * zoom)
 }
 
-test "so does a small difference of large numbers" (a: Digits, gap: Digits, zoom: NearPower) {
+test "a small difference of large numbers rounds to the nearest float" (
+  a: Digits,
+  gap: Digits,
+  zoom: NearPower,
+) {
   expect_rounded(built(a).plus(built(gap).shifted(-200)), built(a), zoom + 200)
 }
 

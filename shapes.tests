@@ -139,7 +139,10 @@ test "a cut segment's ends are the floats nearest to the model's" (scene: Scene,
   check_cut_segment<2, F64>(scene, stroke)
 }
 
-test "so are they in three dimensions, or in four" (scene: Scene, stroke: Stroke) {
+test "a cut segment's ends are the nearest floats in three or four dimensions" (
+  scene: Scene,
+  stroke: Stroke,
+) {
   check_cut_segment<3, F64>(scene, stroke)
   check_cut_segment<4, F32>(scene, stroke)
 }
@@ -153,7 +156,7 @@ fn check_after_a_dive<n, F: Precision + Float>(scene: Scene, stroke: Stroke, gri
   check_cut(Frame<n, F>.new(view, 0.01, grid), view, from, to)
 }
 
-test "so are they when only the camera has many pieces" (
+test "a cut segment's ends are the nearest floats when only the camera has many pieces" (
   scene: Scene,
   stroke: Stroke,
   grid: Grid?,

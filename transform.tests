@@ -103,7 +103,7 @@ test "a camera is saved and read back" (moves: Moves) {
   expect bytes.try_decode<Transform<2>>(bytes.encode(camera)) == camera
 }
 
-test "so is one in three dimensions, with a zoom that an F64 can't hold" {
+test "a camera in three dimensions is saved and read back, with a zoom that an F64 can't hold" {
   zoom = each(Int.min_value() + 1, (1 << 53) + 1, Int.max_value())
   camera = Transform { center: Position.from_ints([1, 0, -3]).scaled(zoom), zoom }
   expect json.decode<Transform<3>>(json.encode(camera)) == camera
