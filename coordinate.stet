@@ -3,6 +3,9 @@
 // A digit is any Int, so it may be negative. That keeps a number such as 2^1000 - 1 down to two
 // pieces, where unsigned digits would fill the gap with ones. There are still just 2^64 digits to
 // choose from, so there is just one way to write each number.
+import ./limits {
+  max_factor_level, max_product_level, max_saved_exponent, max_scaled_level, max_text_exponent,
+}
 import ./meaning { decoded_f64, is_nearest_multiple, is_rising, total, two_to }
 import ./notation
 import ./rounding { rounded_difference }
@@ -10,19 +13,10 @@ import ./rounding { rounded_difference }
 internal const bits_per_level = 64
 internal const base: i128 = 1 << bits_per_level
 
-// Scaling can reach any power of two that an Int can name, and is refused beyond that.
-const scale_limit = 1 << 57
-
-// A sum or a midpoint needs no refusal, because it takes 64 of them in a row to spread by a level,
-// and so more than 2^64 to get this far, even from the 2^61 levels that can be loaded.
-const reach_limit = 5 << 59
-
-// Cutting a shape multiplies two coordinates, which adds their levels.
-internal const level_limit = 2 * reach_limit
-type Level = Int where -level_limit <= it <= level_limit
+type Level = Int where -max_product_level <= it <= max_product_level
 
 // How far one step can move a piece, in levels and in bits.
-type Shift = Int where -reach_limit <= it <= reach_limit
+type Shift = Int where -max_factor_level <= it <= max_factor_level
 internal type Power = i128 where -(1 << 67) <= it <= 1 << 67
 
 // What `combined` can multiply a digit by without overflow.
@@ -42,7 +36,7 @@ pub Coordinate is Shown, FromText {
   misfit = "must be a sum such as 3*2^500 - 7 + 2^-90"
   fn text(self) -> Text { notation.written(@pieces) }
   fn read(text: Str) -> Coordinate? { Coordinate.parse(text) }
-  fn read_saved(text: Str) -> Coordinate? { notation.parsed(text, notation.saved_limit) }
+  fn read_saved(text: Str) -> Coordinate? { notation.parsed(text, max_saved_exponent) }
 }
 
 // A result would have needed a power of two whose exponent doesn't fit in an Int.
@@ -111,7 +105,7 @@ pub fn Coordinate.from_float(x: F64) -> Coordinate fails NotFinite {
 }
 
 // Reads a sum such as "3*2^500 - 7 + 2^-90", with spaces around each + and -.
-pub fn Coordinate.parse(text: Str) -> Coordinate? { notation.parsed(text, notation.text_limit) }
+pub fn Coordinate.parse(text: Str) -> Coordinate? { notation.parsed(text, max_text_exponent) }
 
 // Returns the nearest F64, or none if the coordinate is too large for one. To draw, use a Frame.
 pub fn Coordinate.to_float(self) -> F64? {
@@ -167,7 +161,7 @@ pub fn Coordinate.scaled(self, power: Int) -> Coordinate fails OutOfRange {
   claim if @stays_in_range(power) { succeeds }
 
   product = @shifted(power)
-  if product.pieces.any(piece => piece.level.abs() > scale_limit) { fail OutOfRange {} }
+  if product.pieces.any(piece => piece.level.abs() > max_scaled_level) { fail OutOfRange {} }
   product
 }
 
@@ -259,7 +253,7 @@ fn multiplied(a: [Piece], b: [Piece]) -> List<Piece> {
 
   if b.is_empty() { return [] }
   if b is [piece] {
-    shift = Shift.of(piece.level) else panic("no run is long enough to reach reach_limit")
+    shift = Shift.of(piece.level) else panic("no run is long enough to get to max_factor_level")
     proof meaning.total_multiplies(a, 64 * shift)
     prove total(b, 0) == piece.digit * two_to(64 * shift)
     return combined([], a, piece.digit, shift)
@@ -349,7 +343,7 @@ fn combined(a: [Piece], b: [Piece], factor: Factor, shift: Shift) -> List<Piece>
     next_a = if i < a.size { a[i].level } else { Int.max_value() }
     next_b = if j < b.size { b[j].level + shift } else { Int.max_value() }
     if carry == 0 { level = min(next_a, next_b) }
-    place = Level.of(level) else panic("no run is long enough to reach level_limit")
+    place = Level.of(level) else panic("no run is long enough to get to max_product_level")
 
     var sum = carry
     if next_a == level {

@@ -2,14 +2,6 @@
 // reads such sums back.
 import ./coordinate { Coordinate, Piece, Power, bits_per_level }
 
-// How far an exponent may be from 0. Sums and midpoints can take a coordinate a little past the
-// limit on scaling, and its text still has to be read back.
-internal const text_limit: i128 = 1 << 66
-
-// They can take one past the limit on text too, and what's saved as bytes still has to be loaded.
-// Without any limit, damaged bytes could put a piece where the next sum would panic.
-internal const saved_limit: i128 = 1 << 67
-
 internal fn written(pieces: [Piece]) -> Text {
   if pieces.is_empty() { return "0" }
 

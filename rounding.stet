@@ -3,8 +3,9 @@
 part quotient
 
 import ./coordinate {
-  Coordinate, Piece, Power, base, bits_per_level, compare_pieces, level_limit, top_digit, top_level,
+  Coordinate, Piece, Power, base, bits_per_level, compare_pieces, top_digit, top_level,
 }
+import ./limits { max_product_level }
 import ./meaning { Decoded, decoded_f32, decoded_f64, distance, is_below, is_rising, total, two_to }
 
 // A float type that coordinates can be rounded to.
@@ -265,13 +266,14 @@ fn leading_difference(a: [Piece], b: [Piece]) -> Leading {
   proved require is_rising(a), is_rising(b)
   claim distance(rest, 0) < two_to(64 * result.level) and result.rest_sign == meaning.sign(rest)
   claim result.rest_sign == 0 or distance(result.amount, 0) >= enough
-  claim distance(result.amount, 0) <= enough * base and distance(result.level, 0) <= level_limit + 1
+  claim distance(result.amount, 0) <= enough * base
+    and distance(result.level, 0) <= max_product_level + 1
   claim terminates
 
-  var i = a.size, j = b.size, amount: i128 = 0, level = level_limit + 1
+  var i = a.size, j = b.size, amount: i128 = 0, level = max_product_level + 1
   while (i > 0 or j > 0) and -enough < amount < enough {
     invariant 0 <= i <= a.size and 0 <= j <= b.size
-    invariant distance(amount, 0) <= enough * base and distance(level, 0) <= level_limit + 1
+    invariant distance(amount, 0) <= enough * base and distance(level, 0) <= max_product_level + 1
     invariant is_below(a[..i], level) and is_below(b[..j], level)
     invariant total(a, 0) - total(b, 0)
       == amount * two_to(64 * level) + total(a[..i], 0) - total(b[..j], 0)
