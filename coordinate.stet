@@ -3,6 +3,8 @@
 // A digit is any Int, so it may be negative. That keeps a number such as 2^1000 - 1 down to two
 // pieces, where unsigned digits would fill the gap with ones. There are still just 2^64 digits to
 // choose from, so there is just one way to write each number.
+part product
+
 import ./limits {
   max_factor_level, max_product_level, max_saved_exponent, max_scaled_level, max_text_exponent,
 }
@@ -165,7 +167,8 @@ pub fn Coordinate.scaled(self, power: Int) -> Coordinate fails OutOfRange {
   product
 }
 
-// Like `scaled`, but with no limit. It's for results that aren't kept, or that move by one bit.
+// Like `scaled`, but it's never refused. A caller that gives the result to a user has to keep to
+// the limits some other way, such as by bounding the power or by shifting back.
 internal fn Coordinate.shifted(self, power: Power) -> Coordinate {
   claim result.exact() == @exact_scaled(power)
   claim result.pieces.size <= 2 * @pieces.size
@@ -204,64 +207,6 @@ fn Coordinate.nearest_whole(self) -> Coordinate {
   whole = Coordinate { pieces: copy @pieces[point..] }
   if compare_pieces(@pieces[..point], Coordinate.times_power(-1, -1).pieces) >= 0 { return whole }
   whole.minus(Coordinate.from_int(1))
-}
-
-// The product may have pieces for every pair of theirs. It's for results that aren't kept.
-internal fn Coordinate.times(self, other: Coordinate) -> Coordinate {
-  claim result.exact() * two_to(0) == @exact() * other.exact()
-
-  // Splitting the shorter one keeps the cost in proportion to the longer.
-  if @pieces.size < other.pieces.size {
-    Coordinate { pieces: multiplied(other.pieces, @pieces) }
-  } else {
-    Coordinate { pieces: multiplied(@pieces, other.pieces) }
-  }
-}
-
-// Returns two products whose difference is a * d - c * b.
-//
-// That's also a * (c + d) - c * (a + b), which is far less work if the sums are short. They are
-// when a camera with many pieces splits a plain edge into a and b, since its pieces cancel. But if
-// one end of the edge shares those pieces, it's the sums that are long, so neither way always wins.
-internal fn cross_products(
-  a: Coordinate,
-  b: Coordinate,
-  c: Coordinate,
-  d: Coordinate,
-) -> (Coordinate, Coordinate) {
-  claim (result.0.exact() - result.1.exact()) * two_to(0)
-    == a.exact() * d.exact() - c.exact() * b.exact()
-
-  // The sums aren't worth trying unless the products would cost well over what they do.
-  pairs = pairs_in(a, d) + pairs_in(c, b)
-  if pairs > 2 * (a.pieces.size + b.pieces.size + c.pieces.size + d.pieces.size) {
-    (first, second) = (a.plus(b), c.plus(d))
-    if pairs_in(a, second) + pairs_in(c, first) < pairs { return (a.times(second), c.times(first)) }
-  }
-
-  (a.times(d), c.times(b))
-}
-
-// The work of multiplying two coordinates.
-fn pairs_in(a: Coordinate, b: Coordinate) -> i128 { i128(a.pieces.size) * b.pieces.size }
-
-// Splits b in halves, since adding each of its rows to one total would take cubic time.
-fn multiplied(a: [Piece], b: [Piece]) -> List<Piece> {
-  proved require is_rising(a), is_rising(b)
-  decreases b.size
-  claim is_rising(result) and total(result, 0) * two_to(0) == total(a, 0) * total(b, 0)
-
-  if b.is_empty() { return [] }
-  if b is [piece] {
-    shift = Shift.of(piece.level) else panic("no run is long enough to get to max_factor_level")
-    proof meaning.total_multiplies(a, 64 * shift)
-    prove total(b, 0) == piece.digit * two_to(64 * shift)
-    return combined([], a, piece.digit, shift)
-  }
-
-  half = b.size / 2
-  proof meaning.total_splits(b, half)
-  combined(multiplied(a, b[..half]), multiplied(a, b[half..]), 1, 0)
 }
 
 // Returns -1, 0 or 1, as self is less than, equal to or greater than the other.

@@ -28,6 +28,7 @@ internal fn Place.is_at_most(self, other: Place) -> Bool {
     (:split(before, _), :start) => before.is_zero()
     (:end, :split(_, after)) => after.is_zero()
     (:split(a, b), :split(c, d)) => {
+      // A crossing's two parts both have the camera's pieces, but those cancel in their sum.
       (left, right) = cross_products(a, b, c, d)
       left.compare(right) <= 0
     }
