@@ -200,14 +200,12 @@ pub fn Frame.position<n, F: Precision>(self, at: [F; n]) -> Position<n>
 // If this is false, then everywhere in the view the frame's floats are finite, and are no further
 // apart on the screen than the tolerance. Ask it before drawing each new view.
 pub fn Frame.needs_recentering<n, F: Precision>(self, view: View<n>) -> Bool {
-  claim result
-    or (@reach(view.camera.zoom) is some(reach) and every i in 0..n {
-      distance(view.camera.center.exact(i), @camera.center.exact(i)) + view.world_radius().exact()
-        < two_to(reach - view.camera.zoom)
-    })
-
+  // This is the rule: a frame asks unless all of the view is within its reach. `floats_in_view` in
+  // proved.stet shows that it's strict enough.
   claim result
     != (@reach(view.camera.zoom) is some(reach) and view.is_around(@camera.center, two_to(reach)))
+
+  // This shows that it isn't too strict, in terms that don't depend on `reach`.
   claim if is_easily_drawn<n, F>(view, @camera, @tolerance) { not result }
 
   proof {
@@ -217,6 +215,7 @@ pub fn Frame.needs_recentering<n, F: Precision>(self, view: View<n>) -> Bool {
     meaning.exponents_add(above, F.significand_bits - 2)
   }
 
+  // The comparison is made in the world's units, where no position has to be zoomed.
   reach = @reach(view.camera.zoom) else return true
   radius = view.world_radius()
   room = Coordinate.times_power(1, i128(reach) - view.camera.zoom).minus(radius)

@@ -161,31 +161,6 @@ pub fn center_on_a_fine_grid<n, F: Precision>(
   Frame<n, F>.new(view, tolerance, grid)
 }
 
-// Returns the power of two, in the screen's units, that separates the floats around a point in
-// view. frexp's exponent e says that the tolerance is at least 2^(e - 1), so this is at most half
-// of it.
-pub fn spacing_in_view<n, F: Precision>(
-  frame: Frame<n, F>,
-  view: View<n>,
-  point: Position<n>,
-  axis: Int,
-) -> i128 {
-  require 0 <= axis < n
-  claim if frame.needs_recentering(view) returns false
-      and view.world_radius() returns radius
-      and distance(point.exact(axis), view.camera.center.exact(axis)) <= radius.exact() {
-    result <= frame.tolerance.frexp().1 - 2
-  }
-
-  nearest = nearest_float<F>(point.axes[axis], frame.camera.center.axes[axis], frame.camera.zoom)
-  proof if frame.reach(view.camera.zoom) is some(reach) {
-    (edge, lowest) = (reach - view.camera.zoom, nearest.spacing + F.significand_bits - 1)
-    if edge <= lowest { meaning.two_to_grows(edge, lowest) }
-  }
-
-  nearest.spacing + view.camera.zoom
-}
-
 // If a frame doesn't ask to be recentered, a point in view has floats. On the screen, their error
 // bound is at most a quarter of the tolerance, and the next float is no further than the tolerance.
 pub fn floats_in_view<n, F: Precision>(
@@ -204,6 +179,16 @@ pub fn floats_in_view<n, F: Precision>(
       }
   }
 
+  // The two floats that the point lies between are at most half the tolerance apart. The claim
+  // above allows twice that, since a point may round up to a power of two, where the next step is
+  // longer.
+  claim if frame.needs_recentering(view) returns false and view.shows(point) {
+    every i in 0..n {
+      nearest = nearest_float<F>(point.axes[i], frame.camera.center.axes[i], frame.camera.zoom)
+      2 * two_to(nearest.spacing + view.camera.zoom) <= tolerance
+    }
+  }
+
   found = frame.local(point)
   proof if frame.reach(view.camera.zoom) is some(reach)
       and view.is_around(frame.camera.center, two_to(reach))
@@ -219,6 +204,19 @@ pub fn floats_in_view<n, F: Precision>(
         reach,
         -zoomed_by,
       )
+    }
+
+    prove every i in 0..n {
+      nearest = nearest_float<F>(point.axes[i], frame.camera.center.axes[i], frame.camera.zoom)
+      2 * two_to(nearest.spacing + view.camera.zoom) <= two_to(spacing + 1)
+    } by {
+      nearest = nearest_float<F>(point.axes[i], frame.camera.center.axes[i], frame.camera.zoom)
+      power = nearest.spacing + frame.camera.zoom
+      top = power + F.significand_bits - 1
+      meaning.exponents_add(power, F.significand_bits - 1)
+      if reach - zoomed_by <= top { meaning.two_to_grows(reach - zoomed_by, top) }
+      meaning.two_to_grows(nearest.spacing + view.camera.zoom, spacing)
+      meaning.exponents_add(spacing, 1)
     }
 
     if found is some(local) {
@@ -362,7 +360,6 @@ fn use_frame_rules<n, F: Precision + Float>(view: View<n>, point: Position<n>) {
   // Without this step the rule has no sizes to be proved for.
   proof floats_can_be_reused(frame, frame, point)
   if draw(frame, view, point) is some((local, placement)) { _ = placement.on_screen(local.at) }
-  _ = spacing_in_view(frame, view, point, 0)
   cutter = frame.cutter(view)
   _ = cutter.cut_box(point, point)
   if cutter.cut_segment(point, point) is some((first, _)) { _ = draw_a_cut(cutter, first) }
