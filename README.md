@@ -3,6 +3,7 @@ Coordinates and zoom transforms that grow extra digits only as needed, so nearby
 
 A coordinate is a sparse list of 64-bit whole numbers at different powers of two, so `2^1000000 - 2^-1000000` takes two pieces. Arithmetic is exact. To draw, a frame turns nearby positions into F32s or F64s, and says when to recenter it. Lines and shapes that reach outside the view are cut to it exactly, before anything is rounded.
 
+## Getting started
 Add it to a Stet project with `stet add PATH_TO_THIS_FOLDER me/everyscale`, and then:
 
 ```stet
@@ -202,4 +203,4 @@ Most of these are compared with big integers, on generated inputs and at the flo
 - The cache example gives a view one key, through drags and zooms. test/cache.sh runs it on other routes.
 - JSON, bytes and a coordinate's text read back what was written, for exponents up to 2^66 either way, or 2^67 in bytes. Equal values are one key in a Map.
 - Transforms and `position` are refused only in the cases above, and a scale that's out of range is refused.
-- A program that imports the package passes `stet release`, even under `must terminate`. test/importer.sh releases the examples above, and a program that makes every call.
+- A program that imports the package passes `stet release`, even under `must terminate`. test/readme.sh releases the examples above, and test/every_call.sh a program that makes every call.

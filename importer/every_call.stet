@@ -1,28 +1,5 @@
-#!/bin/sh
-# Uses the package as its users do, from a project of their own, and releases that project. A
-# release proves the package's generic code again at the importer's types, without most of its
-# claims, so it can refuse code that passes every check here.
-set -eu
-
-package=$PWD
-work=$(mktemp -d)
-trap 'rm -rf "$work"' EXIT
-
-stet new "$work/app" tool empty
-cd "$work/app"
-stet add "$package" me/everyscale
-
-# Each of the README's examples is released, and prints what its comments say.
-for example in $(seq "$(grep -c '^```stet$' "$package/README.md")"); do
-  awk -v wanted="$example" '/^```/ { inside = $0 == "```stet" && ++seen == wanted; next } inside' \
-    "$package/README.md" > src/main.stet
-  stet release
-  sed -n 's|.*Console.print(.*)  // ||p' src/main.stet > "$work/expected"
-  out/main | diff "$work/expected" -
-done
-
-# So is a program that makes every call, with both kinds of float and in several dimensions.
-cat > src/main.stet <<'END'
+// Makes every call, with both kinds of float and in several dimensions, and prints only "true".
+// test/every_call.sh releases it.
 import me/everyscale { Coordinate, Frame, Position, Transform, View, cut_outline }
 
 // The three comes from outside, so that the release can't prove anything from its value.
@@ -97,51 +74,3 @@ fn use_shapes<n>(
   Console.print("{single.cutter(view).cut_box(outside, inside)?.1.at == [F32(1000); n]}")
   Console.print("{double.cutter(view).cut_box(outside, inside)?.1.at == [1000.0; n]}")
 }
-END
-
-# A call that's added to the package has to be added above too.
-names=$(sed -n 's/^pub fn [A-Za-z]*\.\([a-z_]*\).*/\1/p' "$package"/*.stet)
-test -n "$names"
-for name in $names; do
-  grep -qF ".$name(" src/main.stet || { echo "the program doesn't call $name"; exit 1; }
-done
-
-stet release
-test "$(out/main a b c | sort -u)" = true
-
-# An importer may also demand that every loop ends.
-printf 'must terminate\n\n' | cat - src/main.stet > "$work/strict.stet"
-cp "$work/strict.stet" src/main.stet
-stet release
-
-# A grid that's out of range is the caller's bug, and panics.
-cat > src/main.stet <<'END'
-import me/everyscale { Frame, Transform, View }
-
-fn main() {
-  grid = Env.args()[0].to_int() else panic("the argument is a number")
-  view = View { camera: Transform<2>.identity(), radius: 1000.0 }
-  Console.print("{Frame<2, F32>.new(view, 0.01, grid).grid == grid}")
-}
-END
-stet release
-for grid in 0 60; do test "$(out/main $grid)" = true; done
-for grid in -1 61; do
-  out/main $grid 2>&1 | grep -q '^stopped: Where' || { echo "grid $grid didn't panic"; exit 1; }
-done
-
-# A cutter can't be used once its view has changed, or its frame has been recentered.
-for change in 'view.camera.zoom = 1' 'frame.recenter(view)'; do
-  cat > src/main.stet <<END
-import me/everyscale { Frame, Position, Transform, View }
-
-fn main() {
-  var view = View { camera: Transform<2>.identity(), radius: 1000.0 }
-  var frame = Frame<2, F32>.new(view, 0.01)
-  cutter = frame.cutter(view)
-  $change
-  Console.print("{cutter.cut_box(Position.origin(), Position.origin()) is none}")
-}
-END
-  stet check 2>&1 | grep -q borrow-conflict || { echo "a cutter outlived $change"; exit 1; }
-done

@@ -1,0 +1,20 @@
+# A script sources this to use the package as its users do. It's then in an empty project that has
+# added the package, and that's removed when the script ends.
+
+package=$PWD
+work=$(mktemp -d)
+trap 'rm -rf "$work"' EXIT
+
+mkdir "$work/app"
+cd "$work/app"
+stet new . tool empty
+stet add "$package" me/everyscale
+
+# Prints README.md's Stet example that's under the heading $1.
+readme_example() {
+  awk -v heading="## $1" '
+    /^## / { is_here = $0 == heading }
+    /^```/ { is_inside = is_here && $0 == "```stet"; next }
+    is_inside
+  ' "$package/README.md"
+}
