@@ -64,26 +64,43 @@ A frame that's made with `grid: g` takes the view's zoom, and is centered on the
 ```stet
 import me/everyscale { Frame, Position, Transform, View }
 
+const home = View<2> { camera: Transform.identity(), radius: 1000.0 }
+
+// Some points, and their floats in each frame that has drawn them.
+type Layer {
+  points: List<Position<2>>,
+  frame: Frame<2, F32>,
+  buffers: Map<Transform<2>, List<[F32; 2]>>,
+}
+
+fn Layer.new(take points: List<Position<2>>) -> Layer {
+  frame = Frame<2, F32>.new(home, tolerance: 0.01, grid: 16)  // The spacing is 65,536 pixels.
+  Layer { points, frame, buffers: Map() }
+}
+
+// Returns the points' places on the screen.
+fn Layer.draw(edit self, view: View<2>) -> List<[F32; 2]> {
+  @frame.recenter(view)  // Don't wait for it to ask, or the key will depend on the route.
+  buffer = @buffers.get_or_insert_by(@frame.camera, () => {
+    @points.filter_map(point => @frame.local(point)?.at)
+  })
+
+  placement = @frame.placement(view) else panic("the frame was just recentered")
+  buffer.map(at => placement.on_screen(at))
+}
+
 fn main() {
-  points = [Position.from_ints([5100, -7050])]
-  var view = View { camera: Transform<2>.identity(), radius: 1000.0 }
-  var frame = Frame<2, F32>.new(view, tolerance: 0.01, grid: 16)  // The spacing is 65,536 pixels.
-  var buffers = Map<Transform<2>, List<[F32; 2]>>()
-  var pixels = List<[F32; 2]>()
+  var layer = Layer.new([Position.from_ints([5100, -7050])])
+  var view = home, pixels = List<[F32; 2]>()
 
   // Come to (5000, -7000) twice, by different routes.
   for center in [[100_000, 0], [5000, -7000], [100_000, 0], [20_000, 0], [5000, -7000]] {
     view.camera.center = Position.from_ints(center)
-    frame.recenter(view)  // Don't wait for it to ask, or the key will depend on the route.
-    buffer = buffers.get_or_insert_by(frame.camera, () => {
-      points.filter_map(point => frame.local(point)?.at)
-    })
-
-    placement = frame.placement(view) else panic("the frame was just recentered")
-    pixels = buffer.map(at => placement.on_screen(at))
+    pixels = layer.draw(view)
   }
 
-  Console.print("{buffers.size} buffers, on {frame.camera.center}")  // 2 buffers, on (0, 0)
+  Console.print("{layer.buffers.size} buffers")  // 2 buffers
+  Console.print("{layer.frame.camera.center}")  // (0, 0)
   Console.print("{pixels}")  // [[100, -50]]
 }
 ```

@@ -31,7 +31,8 @@ fn use_outlines(three: Int) {
 fn use_dimensions<n>(three: Int) {
   (p, origin) = (Position.from_ints([three; n]), Position<n>.origin())
   q = p.plus(Position.from_floats([F64(three); n])).midpoint(origin).scaled(three).minus(p)
-  camera = Transform<n>.identity().then(Transform.panning(p.negated()))
+  camera = Transform<n>.identity()
+    .then(Transform.panning(p.negated()))
     .then(Transform.zooming(three, about: origin))
   Console.print("{camera.apply(q) == Position.from_ints([144; n])}")
   Console.print("{camera.unapply(q) == camera.inverse().apply(q)}")
