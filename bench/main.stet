@@ -1,4 +1,5 @@
-// Times the common calls on a million points, and the rest on a coordinate with a million pieces.
+// Times the common calls on a million points, then a coordinate with a million pieces, and then the
+// cuts: a million segments or corners of each kind, and one segment whose ends have many pieces.
 import everyscale { Coordinate, Frame, Grid, Position, Transform, View, cut_outline }
 
 const count = 1_000_000
@@ -77,7 +78,8 @@ fn time_cuts(frame: Frame<2, F32>, view: View<2>, offsets: [Position<2>]) {
   timed("a million corners in view", () => cut_outline(cutter, inside)?.size else 0)
   timed("a million corners far away", () => cut_outline(cutter, across)?.size else 0)
 
-  // No two pairs of these pieces have the same level, so their products are as long as can be.
+  // These pieces are evenly spaced, and on the same levels in both ends, so many of their products
+  // share a level. scattered.stet times the far costlier edge whose levels are scattered.
   axes = [1, 1001].map(gap => List.filled_by(1000, i => "3*2^{(i + 1) * gap * 128}").join(" + "))
   [x, y] = axes.filter_map(text => Coordinate.parse(text)) else panic("the texts are sums")
   far = Position { axes: [x, y] }
