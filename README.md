@@ -1,10 +1,23 @@
 # everyscale
-Coordinates and zoom transforms that grow extra digits only as needed, so nearby points stay distinct however far out or deep in they lie. It's for endless canvases and space simulations, in any number of dimensions.
+This is a Stet package for endless canvases and space simulations, which start to jitter when floats run out of digits far from the origin or deep in a zoom. It keeps positions, pans and zooms exact, in any number of dimensions, so nearby points stay distinct however far out or deep in they lie. When it's time to draw, it turns what's in view into ordinary F32s or F64s that are as accurate as you ask.
 
-A coordinate is a sparse list of 64-bit whole numbers at different powers of two, so `2^1000000 - 2^-1000000` takes two pieces. Arithmetic is exact. To draw, a frame turns nearby positions into F32s or F64s, and says when to recenter it. Lines and shapes that reach outside the view are cut to it exactly, before anything is rounded.
+## How it fits together
+- A **position** has an exact coordinate on each axis. A coordinate is a sparse list of **pieces**, which are 64-bit whole numbers at different powers of two. It only has those that it needs, so `2^1000000 - 2^-1000000` takes two.
+- A **camera** is a `Transform` that takes the world to the screen. Its center is the position in the middle of the screen, and one unit of the world is 2^zoom units of the screen, such as pixels.
+- A **view** is a camera and a radius. It's the square or cube that reaches that far from the middle of the screen.
+- A **frame** turns positions near a view into floats, which you can keep while the camera moves. You give it a **tolerance**, which is how far from its true place a point may be drawn. It asks to be recentered before its floats get too coarse for that.
+- A **placement** takes a frame's floats to the screen, for one view.
+- A **cutter** cuts lines and shapes down to one view before anything is rounded, since their corners may be too far away for any float.
 
 ## Getting started
-Add it to a Stet project with `stet add PATH_TO_THIS_FOLDER me/everyscale`, and then:
+Run these commands in an empty folder, with this package's folder in place of `PATH_TO_THIS_FOLDER`:
+
+```sh
+stet new . tool empty
+stet add PATH_TO_THIS_FOLDER me/everyscale
+```
+
+Replace src/main.stet with the program below, and run it with `stet run`. It draws a ship and its course, about 2^500 units from the origin, and prints what its comments show.
 
 ```stet
 import me/everyscale { Frame, Position, Transform, View }
@@ -40,7 +53,21 @@ fn main() {
 }
 ```
 
-demo/main.stet keeps a vertex buffer through a long dive and then dives on a stroke, and the programs in bench/ time the calls. Run the demo with `stet run demo/main.stet`.
+For a longer example, run `stet run demo/main.stet` in this package's folder. It keeps a vertex buffer through a long dive, and then dives on a stroke. The programs in bench/ time the calls.
+
+## What you can rely on
+**These are proved,** in two and three dimensions, for every call that returns:
+- Arithmetic, pans and zooms are exact, and equal positions have one stored form.
+- A frame's floats are within their error bound. While it isn't asking to be recentered, they're no coarser than your tolerance anywhere in the view.
+- A view shows a point, a segment or a box exactly when some of it is in view. Segments and boxes are cut at the right places, and their floats are within the tolerance of those.
+
+**These are only tested:**
+- The floats are the nearest ones, and the last rounding onto the screen stays within the tolerance.
+- A cut outline has the right corners, and cutting doesn't panic.
+- Text, JSON and bytes read back what was written.
+- The rules hold in one and four dimensions, and an edge with many pieces costs no more than this page says to allow for.
+
+The full lists are at the end of this page, from [What's proved](#whats-proved) on.
 
 ## The calls
 | Type | Make one with | Then |
@@ -54,7 +81,7 @@ demo/main.stet keeps a vertex buffer through a long dive and then dives on a str
 
 The first three have `==`, can be a Map's keys, and can be saved as JSON or bytes. If you take them from strangers, refuse a position for which `scaled(0)` fails. It's beyond any zoom's reach, and a sum with it might not be read back. Refuse one that has too many pieces as well, as [Limiting what strangers send](#limiting-what-strangers-send) shows.
 
-A **view** is a camera and a radius: the square or cube that reaches that far from the middle of the screen. The radius and the tolerance are in the screen's units. `local` gives a position's nearest floats and an `error` bound, both in the screen units of `frame.camera`, which has the center and zoom that the frame took when it was last centered. Those floats can be kept until the next `recenter`. `placement` gives the `center` and `scale` that draw them in the current view, as `(at - center) * scale`, or none if the frame needs recentering.
+The radius and the tolerance are in the screen's units. `local` gives a position's nearest floats and an `error` bound, both in the screen units of `frame.camera`, which has the center and zoom that the frame took when it was last centered. It answers for a point outside the view too, with a larger error, until the floats would overflow. Those floats can be kept until the next `recenter`, which moves the frame even if it wasn't asking. `placement` gives the `center` and `scale` that draw them in the current view, as `(at - center) * scale`, or none if the frame needs recentering.
 
 A call fails with `NotFinite` for an infinity or a NaN, `OutOfRange` for a scale whose exponent doesn't fit in an Int, `TooCoarse` if even a centered frame can't meet the tolerance, or `NeedsRecentering` if a frame that's asking is used for a cutter. Adding, subtracting and taking a midpoint have no failure. A radius below 0, a tolerance that isn't above 0, either that isn't finite, or a grid that isn't from 0 to 60 is the caller's bug, and panics.
 
@@ -195,7 +222,7 @@ These hold for every call that returns. The rules about positions, transforms, f
 - Each corner of a cut outline is within `error` of some point in view. That the outline has the right corners, and is none only when it should be, is only tested.
 
 **Drawing,** with a frame that isn't asking to be recentered
-- Every point in view has floats, and on the screen the next float is at most the tolerance away.
+- Every point in view has floats. On the screen, the floats on either side of its true place are at most half the tolerance apart, and the next float from the one that it gets is at most the tolerance away.
 - For a point in view, or an end or corner of a cut shape, `error` comes to at most a quarter of the tolerance on the screen.
 - In exact arithmetic, `(at - center) * scale` puts each of those within half the tolerance of its true place. `on_screen` uses that formula, but what its own rounding adds is only tested.
 
@@ -221,3 +248,5 @@ Most of these are compared with big integers, on generated inputs and at the flo
 - JSON, bytes and a coordinate's text read back what was written, for exponents up to 2^66 either way, or 2^67 in bytes. Equal values are one key in a Map.
 - Transforms and `position` are refused only in the cases above, and a scale that's out of range is refused.
 - A program that imports the package passes `stet release`, even under `must terminate`. test/readme.sh releases the examples above, and test/every_call.sh a program that makes every call.
+
+To check all of this after a change, run `stet prove --thorough` and then `stet test --thorough --scripts` in this folder.

@@ -10,11 +10,11 @@ cd "$work/app"
 stet new . tool empty
 stet add "$package" me/everyscale
 
-# Prints README.md's Stet example that's under the heading $1.
-readme_example() {
-  awk -v heading="## $1" '
+# Prints README.md's code in the language $1 that's under the heading $2.
+readme_code() {
+  awk -v fence='```'"$1" -v heading="## $2" '
     /^## / { is_here = $0 == heading }
-    /^```/ { is_inside = is_here && $0 == "```stet"; next }
+    /^```/ { is_inside = is_here && $0 == fence; next }
     is_inside
   ' "$package/README.md"
 }

@@ -3,6 +3,6 @@
 set -eu
 . importer/project.sh
 
-readme_example 'Caching floats with a grid' > src/main.stet
+readme_code stet 'Caching floats with a grid' > src/main.stet
 cp "$package/importer/cache.tests" src/main.tests
 stet test
