@@ -59,18 +59,9 @@ pub data Local<n, F: Precision> { at: [F; n], error: F64 }
 inline fn Local.by_axis<n, F: Precision>(rounded_on: pure fn(Int) -> Rounded<F>?) -> Local<n, F>? {
   var local = Local<n, F> { at: [F.from_low_bits(0); n], error: 0.0 }
   for i in 0..n {
-    invariant decoded_f64(local.error).is_finite and decoded_f64(local.error).count >= 0
-    invariant every done in 0..i {
-      rounded_on(done) is some(rounded)
-        and identical(local.at[done], rounded.value)
-        and decoded_f64(rounded.error).exact() <= decoded_f64(local.error).exact()
-    }
-
-    invariant decoded_f64(local.error).count == 0 or any done in 0..i {
-      rounded_on(done) is some(rounded) and identical(local.error, rounded.error)
-    }
-
     rounded = try rounded_on(i)
+
+    // `max` compares floats, and these steps make that a comparison of their exact values.
     proof meaning.floats_are_ordered(local.error, rounded.error)
     proof meaning.floats_are_ordered(rounded.error, local.error)
     local.at[i] = rounded.value

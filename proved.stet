@@ -299,14 +299,18 @@ pub fn draw_a_cut<n, F: Precision>(cutter: Cutter<n, F>, local: Local<n, F>) -> 
     view.camera.zoom - frame.camera.zoom,
   )
   prove every i in 0..n { cutter.stands_for(center, i, 0, 1) }
+
+  // The placement's center has those floats, so it has their error too.
+  spec placed = Local<n, F> { at: placement.center, error: center.error }
+  prove identical(placed, center)
   prove every truth: Fraction {
     every i in 0..n {
       if truth.under > 0 and cutter.stands_for(local, i, truth.over, truth.under) {
-        is_drawn_at(cutter, local.at[i], center.at[i], truth)
+        is_drawn_at(cutter, local.at[i], placement.center[i], truth)
       }
     }
   } by {
-    quarters_add(cutter, local, center, truth)
+    quarters_add(cutter, local, placed, truth)
   }
 
   placement
