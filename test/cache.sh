@@ -1,8 +1,8 @@
 #!/bin/sh
-# Tests README.md's cache example, just as it's written there, on the routes in importer/cache.tests.
+# Tests README.md's cache example, just as it's written there, on routes of our own.
 set -eu
-. importer/project.sh
+. test/importer/project.sh
 
 readme_code stet 'Caching floats with a grid' > src/main.stet
-cp "$package/importer/cache.tests" src/main.tests
+cp "$package/test/importer/cache.tests.txt" src/main.tests
 stet test

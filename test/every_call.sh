@@ -3,9 +3,9 @@
 # at the importer's types, without most of its claims, so it can refuse code that passes every check
 # here.
 set -eu
-. importer/project.sh
+. test/importer/project.sh
 
-program=$package/importer/every_call.stet
+program=$package/test/importer/every_call.stet.txt
 
 # A call that's added to the package has to be added to the program too.
 names=$(sed -n 's/^pub fn [A-Za-z]*\.\([a-z_]*\).*/\1/p' "$package"/*.stet)

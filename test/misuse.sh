@@ -1,7 +1,7 @@
 #!/bin/sh
 # An importer's mistakes are stopped, and don't give a wrong picture.
 set -eu
-. importer/project.sh
+. test/importer/project.sh
 
 # A grid that's out of range is the caller's bug, and panics.
 cat > src/main.stet <<'END'

@@ -1,7 +1,7 @@
 #!/bin/sh
 # Each of README.md's examples can be released, and prints what its comments say.
 set -eu
-. importer/project.sh
+. test/importer/project.sh
 
 expect_comments() { sed -n 's|.*Console.print(.*)  // ||p' src/main.stet | diff - "$work/printed"; }
 

@@ -1,5 +1,8 @@
 # A script sources this to use the package as its users do. It's then in an empty project that has
 # added the package, and that's removed when the script ends.
+#
+# The Stet files beside this one only compile in such a project. Their names end in .txt, so that
+# the package's own checks and `stet review` leave them out.
 
 package=$PWD
 work=$(mktemp -d)
